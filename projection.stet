@@ -1,0 +1,145 @@
+// Works out which part of the picture each seat's card covers, for someone at the viewpoint.
+
+import vectors { Vec3, vec3 }
+
+pub type Coordinate = F64 where it.is_finite(), "a coordinate must be a finite number"
+pub type Length = F64 where it.is_finite() and it > 0.0, "a length must be finite and over 0"
+pub type PixelCount = Int where it >= 1, "a picture must be at least one pixel wide and high"
+
+// A place in the stadium. Seen from above, x points east and y points north, and z is the height.
+// Any unit will do, such as meters, if every place and length uses it.
+pub data Point { x: Coordinate, y: Coordinate, z: Coordinate }
+
+pub data Seat {
+  // Seats with the same row share a bundle, so include the sector, as in "North 12".
+  row: Text,
+  position: Point,
+  // A blocked seat gets no card.
+  is_blocked: Bool,
+}
+
+// The size of every card, and how far above its seat its middle is held.
+pub data Card { width: Length, height: Length, lift: Coordinate }
+
+// The seats that the picture is spread over, in any order.
+pub data Stand { seats: List<Seat>, card: Card }
+
+// The rectangle that a card covers, in pixels from the picture's top left corner. It may lie partly
+// or wholly outside the picture.
+pub data Patch { left: F64, top: F64, right: F64, bottom: F64 }
+
+pub type BadView =
+  // The viewpoint is at the middle of the stand, or straight above or below it.
+  | no_direction
+  // The seat at this index isn't in front of someone who faces the middle of the stand.
+  | seat_out_of_view(Size)
+  // The sizes and distances are too large or too small to compute with.
+  | out_of_scale
+
+BadView is Shown {
+  fn text(self) -> Text {
+    match self {
+      :no_direction => "the viewpoint is at, above or below the middle of the stand"
+      :seat_out_of_view(index) => "the seat at index {index} isn't in front of the viewpoint"
+      :out_of_scale => "the sizes and distances are too large or too small to compute with"
+    }
+  }
+}
+
+// Returns each seat's patch of a picture that's `width` by `height` pixels. The picture is centered
+// on the stand, as large as fits without cropping or stretching it.
+export fn project(
+  stand: Stand,
+  viewpoint: Point,
+  width: PixelCount,
+  height: PixelCount,
+) -> List<Patch> fails BadView {
+  claim if succeeds { result.size == stand.seats.size }
+
+  if stand.seats.is_empty() { return [] }
+
+  // Blocked seats count too, so that blocking one doesn't move the picture.
+  offsets = stand.seats.map(seat => offset_of_card(seat, stand.card, viewpoint))
+  camera = Camera.facing(middle_of(offsets))
+  var seen = List<Patch>()
+  for index, offset in offsets {
+    seen.push(camera.see(offset, stand.card) else fail BadView.seat_out_of_view(index))
+  }
+
+  patches = fit(seen, F64(width), F64(height))
+  if not patches.all(patch => patch.is_finite()) { fail BadView.out_of_scale }
+  patches
+}
+
+fn offset_of_card(seat: Seat, card: Card, viewpoint: Point) -> Vec3<F64> {
+  at = seat.position
+  vec3(at.x - viewpoint.x, at.y - viewpoint.y, at.z + card.lift - viewpoint.z)
+}
+
+fn middle_of(points: [Vec3<F64>]) -> Vec3<F64> {
+  var total = Vec3<F64>.zero()
+  for point in points { total = total + point }
+  total.scale(1.0 / F64(points.size))
+}
+
+// Three directions at right angles, each of length 1.
+type Camera { ahead: Vec3<F64>, right: Vec3<F64>, down: Vec3<F64> }
+
+// Returns a camera that looks along `direction` and keeps the horizon level.
+fn Camera.facing(direction: Vec3<F64>) -> Camera fails BadView {
+  if not direction.length().is_finite() { fail :out_of_scale }
+
+  // Rounding leaves a trace of a horizontal direction, which mustn't decide which way is up.
+  if direction.xy().length() <= 1e-9 * direction.z.abs() { fail :no_direction }
+
+  ahead = direction.normalize() else fail :out_of_scale
+  right = ahead.cross(vec3(0.0, 0.0, 1.0)).normalize() else fail :out_of_scale
+  Camera { ahead, right, down: ahead.cross(right) }
+}
+
+// Returns where a card appears on a screen that's one unit ahead, or none if it isn't in front. The
+// card is taken to face the camera.
+fn Camera.see(self, offset: Vec3<F64>, card: Card) -> Patch? {
+  depth = offset.dot(@ahead)
+  if depth <= 0.0 { return none }
+
+  (x, y) = (offset.dot(@right), offset.dot(@down))
+  Patch {
+    left: (x - card.width / 2.0) / depth,
+    top: (y - card.height / 2.0) / depth,
+    right: (x + card.width / 2.0) / depth,
+    bottom: (y + card.height / 2.0) / depth,
+  }
+}
+
+// Converts patches on the camera's screen to pixels. One scale serves both directions, which keeps
+// the picture in proportion.
+fn fit(seen: [Patch], width: F64, height: F64) -> List<Patch> {
+  require not seen.is_empty()
+
+  var outline = seen[0]
+  for patch in seen { outline = outline.joined(patch) }
+
+  scale = max(width / (outline.right - outline.left), height / (outline.bottom - outline.top))
+  origin_x = width / 2.0 - scale * (outline.left + outline.right) / 2.0
+  origin_y = height / 2.0 - scale * (outline.top + outline.bottom) / 2.0
+  seen.map(patch => Patch {
+    left: origin_x + scale * patch.left,
+    top: origin_y + scale * patch.top,
+    right: origin_x + scale * patch.right,
+    bottom: origin_y + scale * patch.bottom,
+  })
+}
+
+fn Patch.joined(self, other: Patch) -> Patch {
+  Patch {
+    left: min(@left, other.left),
+    top: min(@top, other.top),
+    right: max(@right, other.right),
+    bottom: max(@bottom, other.bottom),
+  }
+}
+
+fn Patch.is_finite(self) -> Bool {
+  (@right - @left).is_finite() and (@bottom - @top).is_finite()
+}
