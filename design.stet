@@ -1,0 +1,93 @@
+// Reads the part of the picture that a seat covers, and says how well each color would show it.
+
+import colors
+import vectors { Vec3, vec3 }
+import ./projection { Patch, PixelCount }
+
+// A color in sRGB.
+pub data Rgb { red: u8, green: u8, blue: u8 }
+
+pub data Pixel { color: Rgb, is_lettering: Bool }
+
+pub data Design {
+  width: PixelCount,
+  height: PixelCount,
+  // Row by row, from the top left corner.
+  pixels: List<Pixel>,
+  // The color for the parts of the stand that are outside the picture.
+  backdrop: Rgb,
+} where width.checked_mul(height) == some(pixels.size), "a design must have width * height pixels"
+
+// What one seat would like to show. For each color of card, `mismatches` says how wrong that color
+// would look there, and 0 is a perfect match.
+pub data Wish { is_lettering: Bool, mismatches: List<u16> }
+
+// A patch is read at a grid of points, so the time doesn't depend on the picture's resolution. The
+// number is odd so that lettering and background can't tie.
+const samples_per_side = 5
+const sample_count = samples_per_side * samples_per_side
+
+// A mismatch is a distance in Oklab, where black to white is 1 and no two colors are further apart.
+// The eye can just notice about 0.02.
+const steps_from_black_to_white = 10_000.0
+
+// A color as the eye sees it, in Oklab.
+pub type Shade = Vec3<F64>
+
+pub fn Rgb.shade(self) -> Shade {
+  (lightness, a, b) = colors.rgb(@red, @green, @blue).to_oklab()
+  vec3(lightness, a, b)
+}
+
+// Returns the wish of the seat that covers `patch`. It's in the lettering if most of the patch is.
+pub fn Design.wish_at(self, patch: Patch, palette: [Shade]) -> Wish {
+  claim result.mismatches.size == palette.size
+
+  samples = @samples_in(patch)
+  is_lettering = 2 * samples.count(sample => sample.is_lettering) > samples.size
+
+  // A seat on a letter's edge shows either the letter or what's around it, so the other is ignored.
+  shown = samples.filter(sample => sample.is_lettering == is_lettering)
+  runs = runs_of(shown)
+  Wish { is_lettering, mismatches: palette.map(card => mismatch(runs, card)) }
+}
+
+fn Design.samples_in(self, patch: Patch) -> List<Pixel> {
+  List.filled_by(sample_count, index => {
+    x = sample_position(patch.left, patch.right, index % samples_per_side)
+    y = sample_position(patch.top, patch.bottom, index / samples_per_side)
+    @pixel_at(x, y) else Pixel { color: @backdrop, is_lettering: false }
+  })
+}
+
+fn sample_position(start: F64, end: F64, index: Int) -> F64 {
+  start + (end - start) * ((F64(index) + 0.5) / F64(samples_per_side))
+}
+
+// Returns none outside the picture.
+fn Design.pixel_at(self, x: F64, y: F64) -> Pixel? {
+  column = try x.floor().to_int(0, @width - 1)
+  row = try y.floor().to_int(0, @height - 1)
+  @pixels[row * @width + column]
+}
+
+// Samples in a row that have one color. Most artwork is flat, so this saves converting each one.
+type Run { shade: Shade, size: Size }
+
+fn runs_of(samples: [Pixel]) -> List<Run> {
+  samples
+    .chunks_by(sample => sample.color)
+    .map(chunk => Run { shade: chunk[0].color.shade(), size: chunk.size })
+}
+
+// Returns the mean distance to the samples. The distance to their mean would be simpler, but would
+// put a fringe of some third color along each edge, such as gray between black and white.
+fn mismatch(runs: [Run], card: Shade) -> u16 {
+  total = runs.sum(run => run.size * distance(run.shade, card))
+  u16(total / runs.sum(run => run.size))
+}
+
+// This is a whole number, so that seats that cover the same color tie exactly.
+fn distance(a: Shade, b: Shade) -> Int {
+  ((a - b).length() * steps_from_black_to_white).round().to_int() else panic("a shade is finite")
+}
