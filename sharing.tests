@@ -1,0 +1,75 @@
+import graph
+import random
+
+fn total_cost(costs: [List<Cost>], cards: [Size]) -> Int {
+  var total = 0
+  for seat, color in cards { total += costs[seat][color] }
+  total
+}
+
+// The least total cost, by the library's general solver for flows.
+fn least_cost(costs: [List<Cost>], stock: [Size]) -> i128 {
+  source = costs.size + stock.size
+  sink = source + 1
+  var edges = List<(Int, Int)>(), capacities = List<u32>(), edge_costs = List<u32>()
+  for seat, row in costs {
+    edges.push((source, seat))
+    capacities.push(1)
+    edge_costs.push(0)
+    for color, cost in row {
+      edges.push((seat, costs.size + color))
+      capacities.push(1)
+      edge_costs.push(u32(cost))
+    }
+  }
+
+  for color, count in stock {
+    edges.push((costs.size + color, sink))
+    capacities.push(u32(count))
+    edge_costs.push(0)
+  }
+
+  network = graph.Network.from_edges(sink + 1, edges) else panic("every edge joins two nodes")
+  network.min_cost_flow(source, sink, capacities, edge_costs, costs.size).cost(edge_costs)
+}
+
+test "with plenty of cards, every seat gets its cheapest color" {
+  expect share([[0, 5], [7, 2], [1, 3]], [9, 9]) == [0, 1, 0]
+}
+
+test "a scarce color goes to the seat that would lose most without it" {
+  expect share([[0, 2], [5, 50], [0, 3]], [1, 9]) == [1, 0, 1]
+}
+
+test "a seat can set off a chain of moves" {
+  expect share([[0, 1, 50], [50, 0, 1], [0, 50, 50]], [1, 1, 1]) == [1, 2, 0]
+}
+
+test "between seats that tie, the earlier one keeps the cheaper color" {
+  expect share([[0, 1], [0, 1], [0, 1]], [2, 1]) == [0, 0, 1]
+  expect share([[0, 1], [0, 1], [0, 9]], [2, 1]) == [0, 1, 0]
+}
+
+test "a color that the club has none of is never given" {
+  expect share([[0, 4, 9], [0, 4, 5]], [0, 1, 1]) == [1, 2]
+}
+
+test "no seats need no cards" { expect share([], []).is_empty() }
+
+test "the total cost is the least that the stock allows" (seed: Int) {
+  var rng = random.new(seed)
+  color_count = 1 + rng.below(7)
+  seat_count = rng.below(40)
+
+  // A narrow range of costs makes many ties.
+  cost_limit = each(3, 1000)
+  costs =
+    List.filled_by(seat_count, _ => List<Cost>.filled_by(color_count, _ => rng.below(cost_limit)))
+  var stock = List<Size>.filled(color_count, 0)
+  for _ in 0..seat_count + each(0, 5) { stock[rng.below(1 + rng.below(color_count))] += 1 }
+
+  cards = share(costs, stock)
+  expect cards.size == seat_count
+  for color, count in stock { expect cards.count(card => card == color) <= count }
+  expect total_cost(costs, cards) == least_cost(costs, stock)
+}
