@@ -1,0 +1,80 @@
+import random
+
+fn background(take mismatches: List<u16>, turn: Int = 0) -> Request {
+  Request { is_usable: true, wish: Wish { is_lettering: false, mismatches }, turn }
+}
+
+fn lettering(take mismatches: List<u16>) -> Request {
+  Request { is_usable: true, wish: Wish { is_lettering: true, mismatches }, turn: 0 }
+}
+
+test "lettering gets its color, however little it gains and however much the background loses" {
+  requests = [background([0, 65_535]), lettering([0, 1])]
+  expect deal(requests, [1, 1]) == [some(1), some(0)]
+}
+
+test "lettering gets its second choice before the background gets its first" {
+  requests = [background([9, 0, 900]), lettering([0, 5, 6])]
+  expect deal(requests, [0, 1, 1]) == [some(2), some(1)]
+}
+
+test "lettering that's as happy with either color leaves the one that the background needs" {
+  expect deal([lettering([5, 5]), background([0, 9])], [1, 1]) == [some(1), some(0)]
+}
+
+test "a blocked seat gets no card, even in the lettering" {
+  blocked = Request { ..lettering([0, 9]), is_usable: false }
+  expect deal([blocked, background([0, 9])], [1, 0]) == [none, some(0)]
+}
+
+test "between equal claims, the lower turn wins" {
+  requests = [background([0, 9], 3), background([0, 9], 1), background([0, 9], 2)]
+  expect deal(requests, [1, 2]) == [some(1), some(0), some(1)]
+}
+
+// The total mismatch of the lettering, and then of the background.
+fn score(requests: [Request], cards: [Size?]) -> (Int, Int) {
+  var letters = 0, rest = 0
+  for seat, request in requests {
+    color = cards[seat] else continue
+    mismatch = request.wish.mismatches[color]
+    if request.wish.is_lettering { letters += mismatch } else { rest += mismatch }
+  }
+
+  (letters, rest)
+}
+
+// Tries every way to give cards to the seats that come after those in `cards`.
+fn best_score(requests: [Request], stock: [Size], cards: [Size?]) -> (Int, Int)? {
+  if cards.size == requests.size { return score(requests, cards) }
+  if not requests[cards.size].is_usable { return best_score(requests, stock, cards + [none]) }
+
+  var scores = List<(Int, Int)>()
+  for color, count in stock {
+    if cards.count(card => card == some(color)) == count { continue }
+    if best_score(requests, stock, cards + [some(color)]) is some(found) { scores.push(found) }
+  }
+
+  scores.min()
+}
+
+test "no other deal is better for the lettering, or as good and better for the rest" (seed: Int) {
+  var rng = random.new(seed)
+  mismatches: [u16; 5] = [0, 1, 2, 700, 65_535]
+  requests = List.filled_by(rng.below(8), _ => Request {
+    is_usable: rng.below(5) > 0,
+    wish: Wish {
+      is_lettering: rng.below(2) == 0,
+      mismatches: List.filled_by(3, _ => mismatches[rng.below(5)]),
+    },
+    turn: rng.below(3),
+  })
+
+  var stock = List<Size>.filled(3, 0)
+  for _ in 0..requests.count(request => request.is_usable) + each(0, 1) { stock[rng.below(3)] += 1 }
+
+  cards = deal(requests, stock)
+  for seat, request in requests { expect (cards[seat] is not none) == request.is_usable }
+  for color, count in stock { expect cards.count(card => card == some(color)) <= count }
+  expect some(score(requests, cards)) == best_score(requests, stock, [])
+}
