@@ -1,4 +1,60 @@
 // Plans a picture that's made of cards held up in a stadium's stand.
 
-import ./design
-import ./projection
+import ./dealing { Request }
+import ./design { Design, Rgb }
+import ./projection { BadView, Point, Seat, Stand }
+
+// The cards of one color that the club owns. A plan names a color by its index in the stock.
+pub data Supply { color: Rgb, count: u32 }
+
+pub data Plan {
+  // The color of each seat's card, in the order of the stand's seats. A blocked seat has none.
+  cards: List<Size?> = [],
+  // For each row, how many cards of each color to put in its bundle.
+  bundles: Map<Text, List<Size>> = Map(),
+}
+
+pub data TooFewCards { needed: Size, owned: Size }
+
+TooFewCards is Shown {
+  fn text(self) -> Text {
+    "the stand needs {@needed} cards, and the club owns {@owned}"
+  }
+}
+
+// Replaces `plan` with the one that best shows `design` to someone at `viewpoint`, using only the
+// cards in `stock`. If it fails, `plan` is left as it was.
+export fn fill(edit plan: Plan, design: Design, stand: Stand, viewpoint: Point, stock: [Supply])
+    fails TooFewCards | BadView {
+  counts = stock.map(supply => Size(supply.count))
+  needed = stand.seats.count(seat => not seat.is_blocked)
+  owned = counts.sum()
+  if owned < needed { fail TooFewCards { needed, owned } }
+
+  cards = dealing.deal(requests_of(design, stand, viewpoint, stock), counts)
+  bundles = bundles_of(stand.seats, cards, stock.size)
+  plan = Plan { cards, bundles }
+}
+
+fn requests_of(design: Design, stand: Stand, viewpoint: Point, stock: [Supply]) -> List<Request>
+    fails BadView {
+  patches = projection.project(stand, viewpoint, design.width, design.height)
+  palette = stock.map(supply => supply.color.shade())
+  List.filled_by(patches.size, seat => Request {
+    is_usable: not stand.seats[seat].is_blocked,
+    wish: design.wish_at(patches[seat], palette),
+    turn: seat,
+  })
+}
+
+fn bundles_of(seats: [Seat], cards: [Size?], color_count: Size) -> Map<Text, List<Size>> {
+  require cards.size == seats.size
+
+  var bundles = Map<Text, List<Size>>()
+  for index, seat in seats {
+    edit bundle = bundles.get_or_insert_by(seat.row, () => List.filled(color_count, 0))
+    if cards[index] is some(color) { bundle[color] += 1 }
+  }
+
+  bundles
+}

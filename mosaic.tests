@@ -1,0 +1,115 @@
+import ./design { Pixel }
+import ./projection { Card }
+
+const black = Rgb { red: 0, green: 0, blue: 0 }
+const white = Rgb { red: 255, green: 255, blue: 255 }
+const red = Rgb { red: 200, green: 0, blue: 0 }
+const orange = Rgb { red: 230, green: 90, blue: 0 }
+
+// The tests draw colors as these letters, in the order of the stock. A capital is lettering.
+const palette = [black, white, red, orange]
+const letters = "bwro"
+
+const viewpoint = Point { x: 0.0, y: -100.0, z: 0.0 }
+
+fn stock_of(counts: [u32]) -> List<Supply> {
+  List.filled_by(counts.size, index => Supply { color: palette[index], count: counts[index] })
+}
+
+fn design_of(rows: [Str]) -> Design {
+  pixels = rows.flat_map(row => row.bytes.map(letter => Pixel {
+    color: palette[letters.bytes.find(letter.lower_ascii()) else panic("not a color")],
+    is_lettering: letter is 'A'..='Z',
+  }))
+
+  Design { width: rows[0].size, height: rows.size, pixels, backdrop: black }
+}
+
+// A wall of seats that faces the viewpoint, listed from the top left. Its rows are "0", "1" and so
+// on.
+fn wall(width: Size, height: Size) -> Stand {
+  seats = List.filled_by(width * height, index => Seat {
+    row: "{index / width}",
+    position: Point {
+      x: F64(index % width) - F64(width - 1) / 2.0,
+      y: 0.0,
+      z: F64(height - 1) / 2.0 - F64(index / width),
+    },
+    is_blocked: false,
+  })
+
+  Stand { seats, card: Card { width: 1.0, height: 1.0, lift: 0.0 } }
+}
+
+fn plan_for(rows: [Str], stand: Stand, counts: [u32]) -> Plan {
+  var plan = Plan {}
+  fill(edit plan, design_of(rows), stand, viewpoint, stock_of(counts))
+  plan
+}
+
+// Draws a wall's cards, with a dash for a seat that has none.
+fn drawn(plan: Plan, width: Size) -> List<Text> {
+  plan.cards.chunks(width).map(row => {
+    row.map(card => if card is some(color) { letters[color..color + 1] } else { "-" }).join("")
+  })
+}
+
+test "with enough of each color, the cards show the design" {
+  plan = plan_for(["rwb", "rro"], wall(3, 2), [9, 9, 9, 9])
+  expect drawn(plan, 3) == ["rwb", "rro"]
+  expect plan.bundles == Map.of_pairs([("0", [1, 1, 1, 0]), ("1", [0, 0, 2, 1])])
+}
+
+test "the design's resolution needn't match the seats" {
+  expect drawn(plan_for(["rw"], wall(4, 2), [9, 9, 9]), 4) == ["rrww", "rrww"]
+  expect drawn(plan_for(["rrww", "rrww"], wall(2, 1), [9, 9, 9]), 2) == ["rw"]
+}
+
+test "lettering gets a scarce color, and the background gets the next best" {
+  expect drawn(plan_for(["rRrR"], wall(4, 1), [9, 9, 2, 9]), 4) == ["oror"]
+}
+
+test "a scarce color goes where the next best would look worst" {
+  // Red is closer to orange than to black, so the black seats keep the black cards.
+  expect drawn(plan_for(["rrbb"], wall(4, 1), [2, 0, 0, 2]), 4) == ["oobb"]
+}
+
+test "blocked seats get no cards and need none, and a row of them has an empty bundle" {
+  var stand = wall(2, 2)
+  for seat in 0..3 { stand.seats[seat].is_blocked = true }
+  plan = plan_for(["WW", "Ww"], stand, [0, 1])
+  expect drawn(plan, 2) == ["--", "-w"]
+  expect plan.bundles == Map.of_pairs([("0", [0, 0]), ("1", [0, 1])])
+}
+
+test "a row's seats needn't be listed together" {
+  var stand = wall(3, 1)
+  stand.seats[1].row = "other"
+  expect plan_for(["wbw"], stand, [9, 9]).bundles
+    == Map.of_pairs([("0", [0, 2]), ("other", [1, 0])])
+}
+
+test "a new plan replaces all of the old one" {
+  var plan = plan_for(["w"], wall(3, 3), [0, 9])
+  fill(edit plan, design_of(["b"]), wall(1, 1), viewpoint, stock_of([1]))
+  expect plan == plan_for(["b"], wall(1, 1), [1])
+
+  fill(edit plan, design_of(["b"]), wall(0, 0), viewpoint, [])
+  expect plan == Plan {}
+}
+
+test "a refusal leaves the plan untouched" {
+  before = plan_for(["wb"], wall(2, 1), [1, 1])
+  var plan = copy before
+  design = design_of(["r"])
+  expect fill(edit plan, design, wall(2, 2), viewpoint, stock_of([1, 0, 2])) fails TooFewCards {
+    needed: 4,
+    owned: 3,
+  }
+
+  expect plan == before
+
+  middle = Point { x: 0.0, y: 0.0, z: 0.0 }
+  expect fill(edit plan, design, wall(2, 2), middle, stock_of([4])) fails BadView.no_direction
+  expect plan == before
+}
