@@ -4,7 +4,7 @@ import vectors { Vec3, vec3 }
 
 pub type Coordinate = F64 where it.is_finite(), "a coordinate must be a finite number"
 pub type Length = F64 where it.is_finite() and it > 0.0, "a length must be finite and over 0"
-pub type PixelCount = Int where it >= 1, "a picture must be at least one pixel wide and high"
+pub type PixelCount = Size where it >= 1, "a picture must be at least one pixel wide and high"
 
 // A place in the stadium. Seen from above, x points east and y points north, and z is the height.
 // Any unit will do, such as meters, if every place and length uses it.

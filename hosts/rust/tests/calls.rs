@@ -1,0 +1,120 @@
+//! Calls the built library as the club's tool would.
+
+use club::print::packing_list;
+use club::sample::{design, stand, stock, COLOR_NAMES, VIEWPOINT, WHITE};
+use std::collections::BTreeMap;
+use stet_mosaic::{fill, project, stet, BadView, FillFailure, Plan, Point, TooFewCards};
+
+fn sample_plan() -> Plan {
+    let mut plan = Plan::with_defaults();
+    fill(&mut plan, &design(100), &stand(), &VIEWPOINT, &stock()).unwrap();
+    plan
+}
+
+#[test]
+fn every_usable_seat_gets_a_card_from_the_stock_and_its_row_has_it() {
+    let (plan, seats, stock) = (sample_plan(), stand().seats, stock());
+    assert_eq!(plan.cards.len(), seats.len());
+
+    let mut bundles = BTreeMap::new();
+    for (seat, card) in seats.iter().zip(&plan.cards) {
+        assert_eq!(card.is_none(), seat.is_blocked);
+        let bundle = bundles.entry(seat.row.clone()).or_insert(vec![0; stock.len()]);
+        if let Some(color) = *card {
+            bundle[color] += 1;
+        }
+    }
+
+    assert_eq!(plan.bundles, bundles);
+    for (color, supply) in stock.iter().enumerate() {
+        let used = plan.cards.iter().filter(|card| **card == Some(color)).count();
+        assert!(used <= supply.count as usize);
+    }
+}
+
+#[test]
+fn the_lettering_stays_white_though_white_runs_out() {
+    let (plan, design, stock) = (sample_plan(), design(100), stock());
+    let white = stock.iter().position(|supply| supply.color == WHITE).unwrap();
+    let used: usize = plan.bundles.values().map(|bundle| bundle[white]).sum();
+    assert_eq!(used, stock[white].count as usize);
+
+    let is_lettering = |x: f64, y: f64| {
+        (0.0..design.width as f64).contains(&x)
+            && (0.0..design.height as f64).contains(&y)
+            && design.pixels[y as usize * design.width + x as usize].is_lettering
+    };
+
+    let patches = project(&stand(), &VIEWPOINT, design.width, design.height).unwrap();
+    let mut seats_in_letters = 0;
+    for (patch, card) in patches.iter().zip(&plan.cards) {
+        let corners = [patch.left, patch.right].map(|x| [(x, patch.top), (x, patch.bottom)]);
+        if corners.concat().iter().all(|&(x, y)| is_lettering(x, y)) {
+            assert_eq!(*card, Some(white));
+            seats_in_letters += 1;
+        }
+    }
+
+    assert!(seats_in_letters > 300, "only {seats_in_letters} seats are in the letters");
+}
+
+#[test]
+fn one_card_too_few_leaves_the_plan_untouched() {
+    let (mut plan, mut stock) = (sample_plan(), stock());
+    let needed = plan.cards.iter().flatten().count();
+    stock.truncate(1);
+    stock[0].count = needed as u32 - 1;
+
+    let error = fill(&mut plan, &design(10), &stand(), &VIEWPOINT, &stock).unwrap_err();
+    let stet::Error::Failed(failure) = error else { panic!("{error}") };
+    assert_eq!(failure, FillFailure::TooFewCards(TooFewCards { needed, owned: needed - 1 }));
+    assert_eq!(plan, sample_plan());
+
+    stock[0].count += 1;
+    fill(&mut plan, &design(10), &stand(), &VIEWPOINT, &stock).unwrap();
+    assert!(plan.cards.iter().flatten().all(|&color| color == 0));
+}
+
+#[test]
+fn a_viewpoint_among_the_seats_leaves_the_plan_untouched() {
+    let mut plan = sample_plan();
+    let inside = Point { x: 0.0, y: 50.0, z: 8.0 };
+    let error = fill(&mut plan, &design(10), &stand(), &inside, &stock()).unwrap_err();
+    assert!(matches!(error, stet::Error::Failed(FillFailure::BadView(BadView::SeatOutOfView(_)))));
+    assert_eq!(plan, sample_plan());
+}
+
+#[test]
+fn malformed_input_is_rejected_and_leaves_the_plan_untouched() {
+    let (mut short, mut lost, mut flat) = (design(10), stand(), stand());
+    short.pixels.pop();
+    lost.seats[5].position.x = f64::NAN;
+    flat.card.height = 0.0;
+
+    let mut plan = sample_plan();
+    for (design, stand, reason) in [
+        (short, stand(), "width * height pixels"),
+        (design(0), stand(), "at least one pixel"),
+        (design(10), lost, "a coordinate must be a finite number"),
+        (design(10), flat, "a length must be finite and over 0"),
+    ] {
+        let error = fill(&mut plan, &design, &stand, &VIEWPOINT, &stock()).unwrap_err();
+        assert!(matches!(error, stet::Error::Call(_)));
+        assert!(error.to_string().contains(reason), "{error}");
+    }
+
+    assert_eq!(plan, sample_plan());
+}
+
+#[test]
+fn the_packing_list_has_a_line_for_each_row_and_a_total() {
+    let bundles = BTreeMap::from([("A01".into(), vec![3, 0]), ("A02".into(), vec![1, 12])]);
+    let list = packing_list(&Plan { cards: vec![], bundles }, &COLOR_NAMES[..2]);
+    let expected = [
+        "row        black   white",
+        "A01            3       0",
+        "A02            1      12",
+        "total          4      12",
+    ];
+    assert_eq!(list.lines().collect::<Vec<_>>(), expected);
+}
