@@ -1,6 +1,6 @@
 //! What the club prints from a plan.
 
-use stet_mosaic::Plan;
+use stet_mosaic::{Patch, Plan, Rgb, Supply};
 
 /// A table for the people who pack the bundles, with a line for each row and a total.
 pub fn packing_list(plan: &Plan, color_names: &[&str]) -> String {
@@ -19,4 +19,30 @@ pub fn packing_list(plan: &Plan, color_names: &[&str]) -> String {
 fn line(title: &str, cells: &[impl std::fmt::Display]) -> String {
     let cells: String = cells.iter().map(|cell| format!("{cell:>8}")).collect();
     format!("{title:<8}{cells}\n")
+}
+
+/// An SVG picture of the cards, each drawn at its seat's patch.
+pub fn preview(plan: &Plan, patches: &[Patch], stock: &[Supply]) -> String {
+    let left = patches.iter().map(|patch| patch.left).fold(0.0, f64::min);
+    let top = patches.iter().map(|patch| patch.top).fold(0.0, f64::min);
+    let width = patches.iter().map(|patch| patch.right).fold(0.0, f64::max) - left;
+    let height = patches.iter().map(|patch| patch.bottom).fold(0.0, f64::max) - top;
+    let mut svg = format!(
+        "<svg xmlns='http://www.w3.org/2000/svg' style='background:#555' \
+         viewBox='{left:.2} {top:.2} {width:.2} {height:.2}'>\n"
+    );
+
+    for (patch, card) in patches.iter().zip(&plan.cards) {
+        let Some(color) = *card else { continue };
+        let Rgb { red, green, blue } = stock[color].color;
+        svg += &format!(
+            "<rect x='{:.2}' y='{:.2}' width='{:.2}' height='{:.2}' fill='rgb({red},{green},{blue})'/>\n",
+            patch.left,
+            patch.top,
+            patch.right - patch.left,
+            patch.bottom - patch.top,
+        );
+    }
+
+    svg + "</svg>\n"
 }

@@ -1,6 +1,6 @@
 //! Calls the built library as the club's tool would.
 
-use club::print::packing_list;
+use club::print::{packing_list, preview};
 use club::sample::{design, stand, stock, COLOR_NAMES, VIEWPOINT, WHITE};
 use std::collections::BTreeMap;
 use stet_mosaic::{fill, project, stet, BadView, FillFailure, Plan, Point, TooFewCards};
@@ -117,4 +117,12 @@ fn the_packing_list_has_a_line_for_each_row_and_a_total() {
         "total          4      12",
     ];
     assert_eq!(list.lines().collect::<Vec<_>>(), expected);
+}
+
+#[test]
+fn the_preview_draws_each_card_in_its_color() {
+    let plan = sample_plan();
+    let svg = preview(&plan, &project(&stand(), &VIEWPOINT, 400, 100).unwrap(), &stock());
+    assert_eq!(svg.matches("<rect").count(), plan.cards.iter().flatten().count());
+    assert_eq!(svg.matches("rgb(245,245,245)").count(), stock()[1].count as usize);
 }
