@@ -2,7 +2,7 @@
 
 import ./dealing { Request }
 import ./design { Design, Rgb }
-import ./projection { BadView, Point, Seat, Stand }
+import ./projection { BadView, Patch, Point, Seat, Stand }
 
 // The cards of one color that the club owns. A plan names a color by its index in the stock.
 pub data Supply { color: Rgb, count: u32 }
@@ -40,10 +40,26 @@ fn requests_of(design: Design, stand: Stand, viewpoint: Point, stock: [Supply]) 
     fails BadView {
   patches = projection.project(stand, viewpoint, design.width, design.height)
   palette = stock.map(supply => supply.color.shade())
+  turns = turns_of(patches)
   List.filled_by(patches.size, seat => Request {
     is_usable: not stand.seats[seat].is_blocked,
     wish: design.wish_at(patches[seat], palette),
-    turn: seat,
+    turn: turns[seat],
+  })
+}
+
+// Gives neighbors very different turns, so that a shortage is spread thinly over a flat area and
+// doesn't show as a band. This is ordered dithering by the R2 sequence, on a grid of cards. Its two
+// steps are 0.7549 and 0.5698 of the way around a u32.
+fn turns_of(patches: [Patch]) -> List<u32> {
+  claim result.size == patches.size
+
+  cell_width = patches.sum(patch => patch.right - patch.left) / F64(patches.size)
+  cell_height = patches.sum(patch => patch.bottom - patch.top) / F64(patches.size)
+  patches.map(patch => {
+    column = (patch.left / cell_width).round().to_int_clamped()
+    row = (patch.top / cell_height).round().to_int_clamped()
+    u32.wrap(column) *% 0xc13f_a9a9 +% u32.wrap(row) *% 0x91e1_0da5
   })
 }
 

@@ -74,6 +74,16 @@ test "a scarce color goes where the next best would look worst" {
   expect drawn(plan_for(["rrbb"], wall(4, 1), [2, 0, 0, 2]), 4) == ["oobb"]
 }
 
+test "a shortage is spread evenly over a flat area" {
+  // A quarter of the red is missing, which is 16 cards in each block of 8 by 8.
+  rows = drawn(plan_for(["r"], wall(32, 32), [0, 0, 768, 999]), 32)
+  for top in 0..32 by 8 {
+    for left in 0..32 by 8 {
+      expect 12 <= rows[top..top + 8].sum(row => row[left..left + 8].count("o")) <= 20
+    }
+  }
+}
+
 test "blocked seats get no cards and need none, and a row of them has an empty bundle" {
   var stand = wall(2, 2)
   for seat in 0..3 { stand.seats[seat].is_blocked = true }
