@@ -11,16 +11,39 @@ pub data Request { is_usable: Bool, wish: Wish, turn: Int }
 pub fn deal(requests: [Request], stock: [Size]) -> List<Size?> {
   require requests.all(request => request.wish.mismatches.size == stock.size)
   require stock.sum() >= requests.count(request => request.is_usable)
+  claim result.size == requests.size
+  claim every seat, request in requests { (result[seat] is not none) == request.is_usable }
+  claim every card in result {
+    if card is some(color) { color < stock.size }
+  }
+
+  claim every color, count in stock { result.count_of(some(color)) <= count }
 
   queue = queue_of(requests)
   colors = sharing.share(queue.map(seat => costs_of(requests[seat].wish, queue.size)), stock)
   var cards = List<Size?>.filled(requests.size, none)
-  for place, seat in queue { cards[seat] = colors[place] }
+  for place, seat in queue {
+    invariant cards.size == requests.size
+    invariant every done in 0..place { cards[queue[done]] == some(colors[done]) }
+    invariant every other in 0..cards.size { cards[other] is none or queue[..place].has(other) }
+    invariant every color in 0..stock.size {
+      cards.count_of(some(color)) == colors[..place].count_of(color)
+    }
+
+    cards[seat] = colors[place]
+  }
+
   cards
 }
 
 // Returns the indexes of the usable seats, in turn.
 fn queue_of(requests: [Request]) -> List<Size> {
+  claim result.all_distinct(seat => seat)
+  claim every seat in result { seat < requests.size and requests[seat].is_usable }
+  claim every seat, request in requests {
+    if request.is_usable { result.has(seat) }
+  }
+
   var queue = List<Size>()
   for seat, request in requests {
     if request.is_usable { queue.push(seat) }

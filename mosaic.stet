@@ -26,6 +26,27 @@ TooFewCards is Shown {
 // cards in `stock`. If it fails, `plan` is left as it was.
 export fn fill(edit plan: Plan, design: Design, stand: Stand, viewpoint: Point, stock: [Supply])
     fails TooFewCards | BadView {
+  // **One card each.**
+  claim if succeeds {
+    plan.cards.size == stand.seats.size and every index, seat in stand.seats {
+      if plan.cards[index] is some(color) {
+        not seat.is_blocked and color < stock.size
+      } else {
+        seat.is_blocked
+      }
+    }
+  }
+
+  // **Within the stock.**
+  claim if succeeds {
+    every color, supply in stock { plan.cards.count_of(some(color)) <= supply.count }
+  }
+
+  // **Untouched.** Too few cards are always refused, and enough are never refused as too few.
+  claim if fails { identical(plan, old plan) }
+  claim (fails TooFewCards)
+    == (stock.sum(supply => supply.count) < stand.seats.count(seat => not seat.is_blocked))
+
   counts = stock.map(supply => Size(supply.count))
   needed = stand.seats.count(seat => not seat.is_blocked)
   owned = counts.sum()

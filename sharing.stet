@@ -11,9 +11,17 @@ pub type Cost = Int where it >= 0
 // that tie, the earlier one gets the cheaper color.
 pub fn share(costs: [List<Cost>], stock: [Size]) -> List<Size> {
   require costs.all(row => row.size == stock.size), stock.sum() >= costs.size
+  claim result.size == costs.size
+  claim every color in result { color < stock.size }
+  claim every color, count in stock { result.count_of(color) <= count }
 
   var market = Market.new(stock)
-  for _ in costs { market.serve_next(costs) }
+  for seat in 0..costs.size {
+    invariant market.cards.size == seat and market.accounts_for(stock)
+
+    market.serve_next(costs)
+  }
+
   take market.cards
 }
 
@@ -28,6 +36,13 @@ type Market {
   // `offers[from][to]` has an offer from every seat that holds `from`, and stale ones from seats
   // that used to.
   offers: List<List<Heap<Offer>>>,
+}
+
+// Every card is either held by a seat or still in the box.
+spec fn Market.accounts_for(self, stock: [Size]) -> Bool {
+  @left.size == stock.size
+    and (every color in @cards { color < stock.size })
+    and (every color, count in stock { @cards.count_of(color) + @left[color] == count })
 }
 
 // A seat could change its color for another, at this extra cost.
@@ -50,6 +65,15 @@ fn Market.new(stock: [Size]) -> Market {
 }
 
 fn Market.serve_next(edit self, costs: [List<Cost>]) {
+  claim @cards.size == old @cards.size + 1 and @left.size == old @left.size
+  claim if old (every color in @cards { color < @left.size }) {
+    every color in @cards { color < @left.size }
+  }
+
+  claim every color in 0..@left.size {
+    @cards.count_of(color) + @left[color] == (old @cards).count_of(color) + (old @left)[color]
+  }
+
   newcomer = @cards.size
   (chains, spare) = @find_chains(costs[newcomer])
   for color, chain in chains {
@@ -60,6 +84,16 @@ fn Market.serve_next(edit self, costs: [List<Cost>]) {
   @left[spare] -= 1
   var free = spare
   while chains[free].seat != newcomer {
+    invariant @cards.size == newcomer
+    invariant if old (every color in @cards { color < @left.size }) {
+      free < @left.size and every color in @cards { color < @left.size }
+    }
+
+    invariant every color in 0..@left.size {
+      @cards.count_of(color) + @left[color] + Int(color == free)
+        == (old @cards).count_of(color) + (old @left)[color]
+    }
+
     seat = chains[free].seat
     @make_offers(seat, free, costs[seat])
     free = replace(edit @cards[seat], free)
