@@ -2,7 +2,8 @@
 // blocked.
 
 import ./design { Wish }
-import ./sharing { Cost }
+import ./holdings { Cost }
+import ./sharing
 
 // Where seats have an equal claim to a scarce color, the ones with the lower `turn` get it.
 pub data Request { is_usable: Bool, wish: Wish, turn: Int }

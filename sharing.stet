@@ -5,7 +5,7 @@
 // another color, and so on until one takes a card from the box. There are many seats and few
 // colors, so the search for the cheapest such chain runs over the colors alone.
 
-pub type Cost = Int where it >= 0
+import ./holdings { Cost, Holdings }
 
 // Returns a color for each seat. Giving a color to a seat costs `costs[seat][color]`. Between seats
 // that tie, the earlier one gets the cheaper color.
@@ -15,129 +15,90 @@ pub fn share(costs: [List<Cost>], stock: [Size]) -> List<Size> {
   claim every color in result { color < stock.size }
   claim every color, count in stock { result.count_of(color) <= count }
 
-  var market = Market.new(stock)
-  for seat in 0..costs.size {
-    invariant market.cards.size == seat and market.accounts_for(stock)
+  var held = Holdings.new(costs, stock.size)
+  var left = copy stock  // How many cards of each color are still in the box.
 
-    market.serve_next(costs)
-  }
-
-  take market.cards
-}
-
-type Market {
-  // The color of each seat that has been served.
-  cards: List<Size>,
-  // How many cards of each color are still in the box.
-  left: List<Size>,
   // A color's price rises from 0 once it has run out, so that every seat holds the color whose cost
   // plus price is lowest. That's what keeps each step of the search from being negative.
-  prices: List<Cost>,
-  // `offers[from][to]` has an offer from every seat that holds `from`, and stale ones from seats
-  // that used to.
-  offers: List<List<Heap<Offer>>>,
-}
+  var prices = List<Cost>.filled(stock.size, 0)
 
-// Every card is either held by a seat or still in the box.
-spec fn Market.accounts_for(self, stock: [Size]) -> Bool {
-  @left.size == stock.size
-    and (every color in @cards { color < stock.size })
-    and (every color, count in stock { @cards.count_of(color) + @left[color] == count })
-}
+  for seat in 0..costs.size {
+    invariant identical(held.costs, costs)
+      and held.color_count == stock.size
+      and held.cards.size == seat
+    invariant left.size == stock.size and prices.size == stock.size
+    invariant every color, count in stock { held.cards.count_of(color) + left[color] == count }
 
-// A seat could change its color for another, at this extra cost.
-type Offer { seat: Size, extra: Int }
+    (chains, spare) = find_chains(edit held, left, prices)
+    prices = raised(prices, chains, spare)
+    left[spare] -= 1
+    pass_cards(edit held, chains, spare)
+  }
 
-fn is_better(a: Offer, b: Offer) -> Bool {
-  a.extra < b.extra or (a.extra == b.extra and a.seat > b.seat)
+  held.cards
 }
 
 // The cheapest known chain that ends with `seat` taking some color.
 type Chain { seat: Size, cost: Int, is_final: Bool = false }
 
-fn Market.new(stock: [Size]) -> Market {
-  Market {
-    cards: [],
-    left: stock,
-    prices: List.filled(stock.size, 0),
-    offers: List.filled(stock.size, List.filled(stock.size, Heap<Offer>())),
-  }
-}
+// Runs Dijkstra's search from the next seat, until it reaches a color that's still in the box.
+// Returns a chain for each color, and the color that it reached.
+fn find_chains(edit held: Holdings, left: [Size], prices: [Cost]) -> (List<Chain>, Size) {
+  claim held.is_like(old held)
 
-fn Market.serve_next(edit self, costs: [List<Cost>]) {
-  claim @cards.size == old @cards.size + 1 and @left.size == old @left.size
-  claim if old (every color in @cards { color < @left.size }) {
-    every color in @cards { color < @left.size }
-  }
-
-  claim every color in 0..@left.size {
-    @cards.count_of(color) + @left[color] == (old @cards).count_of(color) + (old @left)[color]
-  }
-
-  newcomer = @cards.size
-  (chains, spare) = @find_chains(costs[newcomer])
-  for color, chain in chains {
-    if chain.is_final { @prices[color] += chains[spare].cost - chain.cost }
-  }
-
-  // Going back along the chain, each seat takes the card that has just come free.
-  @left[spare] -= 1
-  var free = spare
-  while chains[free].seat != newcomer {
-    invariant @cards.size == newcomer
-    invariant if old (every color in @cards { color < @left.size }) {
-      free < @left.size and every color in @cards { color < @left.size }
-    }
-
-    invariant every color in 0..@left.size {
-      @cards.count_of(color) + @left[color] + Int(color == free)
-        == (old @cards).count_of(color) + (old @left)[color]
-    }
-
-    seat = chains[free].seat
-    @make_offers(seat, free, costs[seat])
-    free = replace(edit @cards[seat], free)
-  }
-
-  @make_offers(newcomer, free, costs[newcomer])
-  @cards.push(free)
-}
-
-// Runs Dijkstra's search from the next seat, whose costs are given, until it reaches a color that's
-// still in the box. Returns a chain for each color, and the color that it reached.
-fn Market.find_chains(edit self, costs: [Cost]) -> (List<Chain>, Size) {
-  var chains = List.filled_by(costs.size, color => {
-    Chain { seat: @cards.size, cost: costs[color] + @prices[color] }
+  newcomer = held.cards.size
+  var chains = List.filled_by(prices.size, color => {
+    Chain { seat: newcomer, cost: held.costs[newcomer][color] + prices[color] }
   })
 
   loop {
+    invariant held.is_like(old held)
+
     from = chains.find_min_by(chain => (chain.is_final, chain.cost)) else panic("there's a color")
-    if @left[from] > 0 { return (chains, from) }
+    if left[from] > 0 { return (chains, from) }
 
     chains[from].is_final = true
     for to in 0..chains.size {
+      invariant held.is_like(old held)
+
       if chains[to].is_final { continue }
-      offer = @best_offer(from, to) else break  // The club has none of this color.
-      cost = chains[from].cost + offer.extra + @prices[to] - @prices[from]
+      offer = held.best_offer(from, to) else continue  // The club has no cards of that color.
+      cost = chains[from].cost + offer.extra + prices[to] - prices[from]
       if cost < chains[to].cost { chains[to] = Chain { seat: offer.seat, cost } }
     }
   }
 }
 
-fn Market.best_offer(edit self, from: Size, to: Size) -> Offer? {
-  edit heap = @offers[from][to]
-  while heap.peek() is some(offer) {
-    if @cards[offer.seat] == from { return offer }
-    heap.pop(is_better)
-  }
-
-  none
+// Raises the price of each color that the search passed, until it's no better than the spare one.
+fn raised(prices: [Cost], chains: [Chain], spare: Size) -> List<Cost> {
+  List.filled_by(prices.size, color => {
+    prices[color] + if chains[color].is_final { chains[spare].cost - chains[color].cost } else { 0 }
+  })
 }
 
-fn Market.make_offers(edit self, seat: Size, from: Size, costs: [Cost]) {
-  for to, cost in costs {
-    if to != from {
-      @offers[from][to].push(Offer { seat, extra: cost - costs[from] }, is_better)
-    }
+// Serves the next seat. Going back along the chain, each seat takes the card that has come free.
+fn pass_cards(edit held: Holdings, chains: [Chain], spare: Size) {
+  claim identical(held.costs, old held.costs) and held.color_count == old held.color_count
+  claim held.cards.size == old held.cards.size + 1
+  claim every color in 0..held.color_count {
+    held.cards.count_of(color) == (old held.cards).count_of(color) + Int(color == spare)
   }
+
+  newcomer = held.cards.size
+  var free = spare
+  while chains[free].seat != newcomer {
+    invariant identical(held.costs, old held.costs) and held.color_count == old held.color_count
+    invariant held.cards.size == newcomer
+    invariant every color in 0..held.color_count {
+      held.cards.count_of(color) + Int(color == free)
+        == (old held.cards).count_of(color) + Int(color == spare)
+    }
+
+    seat = chains[free].seat
+    given_up = held.cards[seat]
+    held.give(seat, free)
+    free = given_up
+  }
+
+  held.give(newcomer, free)
 }

@@ -1,0 +1,148 @@
+// Keeps track of which color each seat holds, and which seat could most cheaply give each one up.
+
+pub type Cost = Int where it >= 0
+
+// A seat could change its color for another, at this extra cost.
+pub data Offer { seat: Size, extra: Int }
+
+pub type Holdings {
+  // Giving a color to a seat costs `costs[seat][color]`.
+  pub readonly costs: [List<Cost>],
+  pub readonly color_count: Size,
+  // The color of each seat that has been served.
+  pub readonly cards: List<Size>,
+  // `offers[from][to]` has an offer from every seat that holds `from`, and stale ones from seats
+  // that used to.
+  offers: List<List<Heap<Offer>>>,
+}
+  claim @cards.size <= @costs.size and every row in @costs { row.size == @color_count }
+  claim every color in @cards { color < @color_count }
+  claim @offers.size == @color_count and every heaps in @offers { heaps.size == @color_count }
+  claim every from, heaps in @offers {
+    every to, heap in heaps { is_sound(heap.items(), @costs, @cards.size, from, to) }
+  }
+  claim every seat, from in @cards {
+    every heap in @offers[from] { has_seat(heap.items(), seat) }
+  }
+
+spec fn is_sound(offers: [Offer], costs: [List<Cost>], served: Int, from: Int, to: Int) -> Bool {
+  is_heap(offers, is_better) and every offer in offers {
+    offer.seat < served <= costs.size
+      and 0 <= from < costs[offer.seat].size
+      and 0 <= to < costs[offer.seat].size
+      and offer.extra == costs[offer.seat][to] - costs[offer.seat][from]
+  }
+}
+
+spec fn has_seat(offers: [Offer], seat: Int) -> Bool {
+  any offer in offers { offer.seat == seat }
+}
+
+// The two differ only in their stale offers.
+pub spec fn Holdings.is_like(self, other: Holdings) -> Bool {
+  identical(@costs, other.costs)
+    and @color_count == other.color_count
+    and identical(@cards, other.cards)
+}
+
+// Between seats that tie, the later one gives up its color.
+fn is_better(a: Offer, b: Offer) -> Bool {
+  a.extra < b.extra or (a.extra == b.extra and a.seat > b.seat)
+}
+
+pub fn Holdings.new(costs: [List<Cost>], color_count: Size) -> Holdings {
+  require costs.all(row => row.size == color_count)
+  claim result.costs == costs and result.color_count == color_count and result.cards.is_empty()
+
+  offers = List.filled(color_count, List.filled(color_count, Heap<Offer>()))
+  Holdings { costs, color_count, cards: [], offers }
+}
+
+// Gives a color to the next seat, or changes the color of one that has been served.
+pub fn Holdings.give(edit self, seat: Size, color: Size) {
+  require seat <= @cards.size, seat < @costs.size, color < @color_count
+  claim identical(@costs, old @costs) and @color_count == old @color_count
+  claim @cards
+    == if seat == old @cards.size {
+      old @cards + [color]
+    } else {
+      (old @cards).with_item_at(seat, color)
+    }
+
+  if seat == @cards.size { @cards.push(color) } else { @cards[seat] = color }
+  for to in 0..@color_count {
+    invariant @offers.size == @color_count and every heaps in @offers { heaps.size == @color_count }
+    invariant every from, heaps in @offers {
+      every other, heap in heaps { is_sound(heap.items(), @costs, @cards.size, from, other) }
+    }
+
+    invariant every holder, from in @cards {
+      every other, heap in @offers[from] {
+        (holder == seat and other >= to) or has_seat(heap.items(), holder)
+      }
+    }
+
+    add_offer(edit @offers[color][to], Offer {
+      seat,
+      extra: @costs[seat][to] - @costs[seat][color],
+    })
+  }
+}
+
+fn add_offer(edit heap: Heap<Offer>, offer: Offer) {
+  claim if is_heap((old heap).items(), is_better) { is_heap(heap.items(), is_better) }
+  claim every each in heap.items() { each == offer or (old heap).items().has(each) }
+  claim every each in (old heap).items() { has_seat(heap.items(), each.seat) }
+  claim has_seat(heap.items(), offer.seat)
+
+  heap.push(offer, is_better)
+}
+
+// Returns the cheapest offer to change `from` for `to`, or none if no seat holds `from`.
+pub fn Holdings.best_offer(edit self, from: Size, to: Size) -> Offer? {
+  require from < @color_count, to < @color_count
+  claim @is_like(old self)
+  claim if result is some(best) {
+    best.seat < @cards.size
+      and @cards[best.seat] == from
+      and best.extra == @costs[best.seat][to] - @costs[best.seat][from]
+  }
+
+  claim every seat, color in @cards {
+    if color == from {
+      result is some(best) and best.extra <= @costs[seat][to] - @costs[seat][from]
+    }
+  }
+
+  first_live_offer(edit @offers[from][to], @cards, from)
+}
+
+// Drops stale offers from the top of the heap, and returns the one that's left there.
+fn first_live_offer(edit heap: Heap<Offer>, cards: [Size], from: Size) -> Offer? {
+  proved require is_heap(heap.items(), is_better)
+  claim is_heap(heap.items(), is_better)
+  claim every offer in heap.items() { (old heap).items().has(offer) }
+  claim every seat, color in cards {
+    if color == from and has_seat((old heap).items(), seat) { has_seat(heap.items(), seat) }
+  }
+
+  claim if result is some(best) {
+    heap.items().has(best) and best.seat < cards.size and cards[best.seat] == from
+  }
+
+  claim every offer in heap.items() { result is some(best) and best.extra <= offer.extra }
+
+  while heap.peek() is some(offer) {
+    invariant is_heap(heap.items(), is_better)
+    invariant every each in heap.items() { (old heap).items().has(each) }
+    invariant every seat, color in cards {
+      if color == from and has_seat((old heap).items(), seat) { has_seat(heap.items(), seat) }
+    }
+
+    proof heap_root_is_minimum(heap.items(), is_better)
+    if cards[offer.seat] == from { return offer }
+    heap.pop(is_better)
+  }
+
+  none
+}
