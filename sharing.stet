@@ -15,6 +15,19 @@ pub fn share(costs: [List<Cost>], stock: [Size]) -> List<Size> {
   claim every color in result { color < stock.size }
   claim every color, count in stock { result.count_of(color) <= count }
 
+  // No seat would do better with a card that's left in the box, and no two would by swapping.
+  claim every seat, row in costs {
+    every color, count in stock {
+      result.count_of(color) == count or row[result[seat]] <= row[color]
+    }
+  }
+
+  claim every a, first in result {
+    every b, second in result {
+      costs[a][first] + costs[b][second] <= costs[a][second] + costs[b][first]
+    }
+  }
+
   var held = Holdings.new(costs, stock.size)
   var left = copy stock  // How many cards of each color are still in the box.
 
@@ -28,23 +41,92 @@ pub fn share(costs: [List<Cost>], stock: [Size]) -> List<Size> {
       and held.cards.size == seat
     invariant left.size == stock.size and prices.size == stock.size
     invariant every color, count in stock { held.cards.count_of(color) + left[color] == count }
+    invariant every color, price in prices { price == 0 or left[color] == 0 }
+    invariant all_content(held, prices)
 
     (chains, spare) = find_chains(edit held, left, prices)
-    prices = raised(prices, chains, spare)
+    prices = raised(held, prices, chains, spare)
     left[spare] -= 1
-    pass_cards(edit held, chains, spare)
+    pass_cards(edit held, prices, chains, spare)
   }
 
   held.cards
 }
 
+// At these prices, a seat with these costs would choose `color`.
+spec fn is_content(costs: [Cost], prices: [Cost], color: Int) -> Bool {
+  0 <= color < prices.size == costs.size
+    and every other, price in prices { costs[color] + prices[color] <= costs[other] + price }
+}
+
+spec fn all_content(held: Holdings, prices: [Cost]) -> Bool {
+  prices.size == held.color_count
+    and every seat, color in held.cards { is_content(held.costs[seat], prices, color) }
+}
+
 // The cheapest known chain that ends with `seat` taking some color.
 type Chain { seat: Size, cost: Int, is_final: Bool = false }
+
+// The seat is the next one to be served, or holds a color whose chain is final.
+spec fn is_reached(held: Holdings, chains: [Chain], seat: Int) -> Bool {
+  chains.size == held.color_count
+    and 0 <= seat < held.costs.size
+    and (seat == held.cards.size or (seat < held.cards.size and chains[held.cards[seat]].is_final))
+}
+
+// What a chain costs if it reaches `seat` and has it take `color`.
+spec fn cost_through(
+  held: Holdings,
+  prices: [Cost],
+  chains: [Chain],
+  seat: Int,
+  color: Int,
+) -> Int {
+  require is_reached(held, chains, seat), prices.size == chains.size, 0 <= color < chains.size
+
+  cost = held.costs[seat][color] + prices[color]
+  from = held.cards.get(seat) else return cost
+  chains[from].cost + cost - held.costs[seat][from] - prices[from]
+}
+
+// Each chain costs what it says, and the final ones are the cheapest.
+spec fn are_sound(held: Holdings, prices: [Cost], chains: [Chain]) -> Bool {
+  chains.size == prices.size and every color, chain in chains {
+    is_reached(held, chains, chain.seat)
+      and chain.cost == cost_through(held, prices, chains, chain.seat, color)
+      and (chain.is_final
+        or every other in chains { not other.is_final or other.cost <= chain.cost })
+  }
+}
+
+// No seat that the search has reached offers a cheaper chain.
+spec fn are_cheapest(held: Holdings, prices: [Cost], chains: [Chain]) -> Bool {
+  chains.size == prices.size and every seat in 0..=held.cards.size {
+    every color, chain in chains {
+      if is_reached(held, chains, seat) {
+        chain.cost <= cost_through(held, prices, chains, seat, color)
+      }
+    }
+  }
+}
+
+spec fn is_nearest(chains: [Chain], color: Int) -> Bool {
+  0 <= color < chains.size and every chain in chains {
+    if chain.is_final { chain.cost <= chains[color].cost } else { chains[color].cost <= chain.cost }
+  }
+}
 
 // Runs Dijkstra's search from the next seat, until it reaches a color that's still in the box.
 // Returns a chain for each color, and the color that it reached.
 fn find_chains(edit held: Holdings, left: [Size], prices: [Cost]) -> (List<Chain>, Size) {
+  proved require all_content(held, prices),
+    left.size == prices.size,
+    held.cards.size < held.costs.size
   claim held.is_like(old held)
+  claim are_sound(held, prices, result.0)
+    and are_cheapest(held, prices, result.0)
+    and is_nearest(result.0, result.1)
+  claim every color, chain in result.0 { not chain.is_final or left[color] == 0 }
 
   newcomer = held.cards.size
   var chains = List.filled_by(prices.size, color => {
@@ -53,13 +135,27 @@ fn find_chains(edit held: Holdings, left: [Size], prices: [Cost]) -> (List<Chain
 
   loop {
     invariant held.is_like(old held)
+    invariant are_sound(old held, prices, chains) and are_cheapest(old held, prices, chains)
+    invariant every color, chain in chains { not chain.is_final or left[color] == 0 }
 
-    from = chains.find_min_by(chain => (chain.is_final, chain.cost)) else panic("there's a color")
+    from = nearest(chains)
     if left[from] > 0 { return (chains, from) }
 
     chains[from].is_final = true
     for to in 0..chains.size {
       invariant held.is_like(old held)
+      invariant are_sound(old held, prices, chains)
+        and is_nearest(chains, from)
+        and chains[from].is_final
+      invariant every color, chain in chains { not chain.is_final or left[color] == 0 }
+      invariant every seat in 0..=newcomer {
+        every color, chain in chains {
+          if is_reached(old held, chains, seat)
+              and (color < to or chain.is_final or (old held).cards.get(seat) != some(from)) {
+            chain.cost <= cost_through(old held, prices, chains, seat, color)
+          }
+        }
+      }
 
       if chains[to].is_final { continue }
       offer = held.best_offer(from, to) else continue  // The club has no cards of that color.
@@ -69,15 +165,57 @@ fn find_chains(edit held: Holdings, left: [Size], prices: [Cost]) -> (List<Chain
   }
 }
 
+// Returns the color whose chain is the cheapest of those that aren't final.
+fn nearest(chains: [Chain]) -> Size {
+  claim result < chains.size and not chains[result].is_final
+  claim every chain in chains { chain.is_final or chains[result].cost <= chain.cost }
+
+  var best: Size? = none
+  for color, chain in chains {
+    invariant if best is some(other) { other < chains.size and not chains[other].is_final }
+    invariant every seen in chains[..color] {
+      seen.is_final or (best is some(other) and chains[other].cost <= seen.cost)
+    }
+
+    if not chain.is_final and (best is not some(other) or chain.cost < chains[other].cost) {
+      best = color
+    }
+  }
+
+  best else panic("there's a card for every seat, so some color is still in the box")
+}
+
 // Raises the price of each color that the search passed, until it's no better than the spare one.
-fn raised(prices: [Cost], chains: [Chain], spare: Size) -> List<Cost> {
+fn raised(held: Holdings, prices: [Cost], chains: [Chain], spare: Size) -> List<Cost> {
+  proved require all_content(held, prices),
+    are_sound(held, prices, chains),
+    are_cheapest(held, prices, chains),
+    is_nearest(chains, spare)
+  claim all_content(held, result) and can_pass(held, result, chains, spare)
+  claim every color, chain in chains { chain.is_final or result[color] == prices[color] }
+
   List.filled_by(prices.size, color => {
     prices[color] + if chains[color].is_final { chains[spare].cost - chains[color].cost } else { 0 }
   })
 }
 
+// Each seat on the way to `spare` would be content with the color that it's to take.
+spec fn can_pass(held: Holdings, prices: [Cost], chains: [Chain], spare: Int) -> Bool {
+  0 <= spare < chains.size and every color, chain in chains {
+    if chain.is_final or color == spare {
+      chain.seat < held.costs.size
+        and is_content(held.costs[chain.seat], prices, color)
+        and if held.cards.get(chain.seat) is some(from) {
+          from < chains.size and (chains[from].is_final or from == spare)
+        }
+    }
+  }
+}
+
 // Serves the next seat. Going back along the chain, each seat takes the card that has come free.
-fn pass_cards(edit held: Holdings, chains: [Chain], spare: Size) {
+fn pass_cards(edit held: Holdings, prices: [Cost], chains: [Chain], spare: Size) {
+  proved require all_content(held, prices), can_pass(held, prices, chains, spare)
+  claim all_content(held, prices)
   claim identical(held.costs, old held.costs) and held.color_count == old held.color_count
   claim held.cards.size == old held.cards.size + 1
   claim every color in 0..held.color_count {
@@ -89,6 +227,8 @@ fn pass_cards(edit held: Holdings, chains: [Chain], spare: Size) {
   while chains[free].seat != newcomer {
     invariant identical(held.costs, old held.costs) and held.color_count == old held.color_count
     invariant held.cards.size == newcomer
+    invariant all_content(held, prices) and can_pass(held, prices, chains, spare)
+    invariant free < chains.size and (chains[free].is_final or free == spare)
     invariant every color in 0..held.color_count {
       held.cards.count_of(color) + Int(color == free)
         == (old held.cards).count_of(color) + Int(color == spare)
