@@ -5,15 +5,18 @@
 // another color, and so on until one takes a card from the box. There are many seats and few
 // colors, so the search for the cheapest such chain runs over the colors alone.
 
+part proofs/sharing
+
 import ./holdings { Cost, Holdings }
 
 // Returns a color for each seat. Giving a color to a seat costs `costs[seat][color]`. Between seats
 // that tie, the earlier one gets the cheaper color.
 pub fn share(costs: [List<Cost>], stock: [Size]) -> List<Size> {
   require costs.all(row => row.size == stock.size), stock.sum() >= costs.size
-  claim result.size == costs.size
-  claim every color in result { color < stock.size }
-  claim every color, count in stock { result.count_of(color) <= count }
+  claim fits(result, costs.size, stock)
+  claim every other: List<Size> {
+    if fits(other, costs.size, stock) { total_cost(costs, result) <= total_cost(costs, other) }
+  }
 
   // No seat would do better with a card that's left in the box, and no two would by swapping.
   claim every seat, row in costs {
@@ -50,7 +53,25 @@ pub fn share(costs: [List<Cost>], stock: [Size]) -> List<Size> {
     pass_cards(edit held, prices, chains, spare)
   }
 
+  prove every other: List<Size> {
+    if fits(other, costs.size, stock) { total_cost(costs, held.cards) <= total_cost(costs, other) }
+  } by {
+    none_is_cheaper(costs, stock, prices, held.cards, other)
+  }
+
   held.cards
+}
+
+// There's a card for each seat, and all of them can come from the stock.
+pub spec fn fits(cards: [Size], seat_count: Int, stock: [Size]) -> Bool {
+  cards.size == seat_count
+    and (every color in cards { color < stock.size })
+    and (every color, count in stock { cards.count_of(color) <= count })
+}
+
+pub spec fn total_cost(costs: [List<Cost>], cards: [Size]) -> Int {
+  last = cards.last() else return 0
+  total_cost(costs, cards[..cards.size - 1]) + (costs.get(cards.size - 1)?.get(last) else 0)
 }
 
 // At these prices, a seat with these costs would choose `color`.

@@ -1,7 +1,7 @@
 import graph
 import random
 
-fn total_cost(costs: [List<Cost>], cards: [Size]) -> Int {
+fn cost_of(costs: [List<Cost>], cards: [Size]) -> Int {
   var total = 0
   for seat, color in cards { total += costs[seat][color] }
   total
@@ -71,5 +71,5 @@ test "the total cost is the least that the stock allows" (seed: Int) {
   cards = share(costs, stock)
   expect cards.size == seat_count
   for color, count in stock { expect cards.count(card => card == color) <= count }
-  expect total_cost(costs, cards) == least_cost(costs, stock)
+  expect cost_of(costs, cards) == least_cost(costs, stock)
 }
