@@ -1,6 +1,8 @@
 // Decides which seat gets which color: lettering first, then background, and none where it's
 // blocked.
 
+part proofs/dealing
+
 import ./design { Wish }
 import ./holdings { Cost }
 import ./sharing
@@ -12,13 +14,7 @@ pub data Request { is_usable: Bool, wish: Wish, turn: Int }
 pub fn deal(requests: [Request], stock: [Size]) -> List<Size?> {
   require requests.all(request => request.wish.mismatches.size == stock.size)
   require stock.sum() >= requests.count(request => request.is_usable)
-  claim result.size == requests.size
-  claim every seat, request in requests { (result[seat] is not none) == request.is_usable }
-  claim every card in result {
-    if card is some(color) { color < stock.size }
-  }
-
-  claim every color, count in stock { result.count_of(some(color)) <= count }
+  claim is_allowed(requests, stock, result) and is_best(requests, stock, result)
   claim is_lettering_first(requests, stock, result)
 
   queue = queue_of(requests)
@@ -35,7 +31,16 @@ pub fn deal(requests: [Request], stock: [Size]) -> List<Size?> {
     }
   }
 
-  seated(queue, colors, requests.size)
+  cards = seated(queue, colors, requests.size)
+  prove is_allowed(requests, stock, cards)
+  prove in_queue(cards, queue) == colors
+  prove every other: List<Size?> {
+    if is_allowed(requests, stock, other) { is_as_good(requests, cards, other) }
+  } by {
+    cheapest_is_best(requests, stock, queue, costs, cards, other)
+  }
+
+  cards
 }
 
 // Moves each color from its place in the queue to its seat.
@@ -64,6 +69,48 @@ fn seated(queue: [Size], colors: [Size], seat_count: Size) -> List<Size?> {
   cards
 }
 
+// Just the usable seats have a card, and all of the cards can come from the stock.
+pub spec fn is_allowed(requests: [Request], stock: [Size], cards: [Size?]) -> Bool {
+  cards.size == requests.size
+    and (every seat, request in requests {
+      if cards[seat] is some(color) {
+        request.is_usable and color < stock.size
+      } else {
+        not request.is_usable
+      }
+    })
+    and (every color, count in stock { cards.count_of(some(color)) <= count })
+}
+
+pub spec fn is_best(requests: [Request], stock: [Size], cards: [Size?]) -> Bool {
+  every other: List<Size?> {
+    if is_allowed(requests, stock, other) { is_as_good(requests, cards, other) }
+  }
+}
+
+// The lettering matches better than in `other`, or just as well and the background is no worse.
+spec fn is_as_good(requests: [Request], cards: [Size?], other: [Size?]) -> Bool {
+  gain = total_mismatch(requests, other, true) - total_mismatch(requests, cards, true)
+  gain > 0
+    or (gain == 0
+      and total_mismatch(requests, cards, false) <= total_mismatch(requests, other, false))
+}
+
+// The total over either the lettering or the background.
+spec fn total_mismatch(requests: [Request], cards: [Size?], is_lettering: Bool) -> Int {
+  range_list(0, requests.size).sum(seat => mismatch_at(requests, cards, seat, is_lettering))
+}
+
+spec fn mismatch_at(requests: [Request], cards: [Size?], seat: Int, is_lettering: Bool) -> Int {
+  request = requests.get(seat) else return 0
+  some(some(color)) = cards.get(seat) else return 0
+  if request.wish.is_lettering == is_lettering {
+    request.wish.mismatches.get(color) else 0
+  } else {
+    0
+  }
+}
+
 // If a color would suit a seat in the lettering better than the one that it got, then every card of
 // that color is in use, and in the lettering.
 pub spec fn is_lettering_first(requests: [Request], stock: [Size], cards: [Size?]) -> Bool {
@@ -83,11 +130,7 @@ pub spec fn is_lettering_first(requests: [Request], stock: [Size], cards: [Size?
 
 // Returns the indexes of the usable seats, in turn.
 fn queue_of(requests: [Request]) -> List<Size> {
-  claim result.all_distinct(seat => seat)
-  claim every seat in result { seat < requests.size and requests[seat].is_usable }
-  claim every seat, request in requests {
-    if request.is_usable { result.has(seat) }
-  }
+  claim is_queue_for(result, requests)
 
   var queue = List<Size>()
   for seat, request in requests {

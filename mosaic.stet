@@ -47,6 +47,11 @@ export fn fill(edit plan: Plan, design: Design, stand: Stand, viewpoint: Point, 
     dealing.is_lettering_first(requests, stock.map(supply => Size(supply.count)), plan.cards)
   }
 
+  // **Where it matters most.**
+  claim if succeeds and requests_of(design, stand, viewpoint, stock) returns requests {
+    dealing.is_best(requests, stock.map(supply => Size(supply.count)), plan.cards)
+  }
+
   // **Bundles.**
   claim if succeeds {
     are_bundles_for(plan.bundles, stand.seats, plan.cards, stock.size)
