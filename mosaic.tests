@@ -123,3 +123,41 @@ test "a refusal leaves the plan untouched" {
   expect fill(edit plan, design, wall(2, 2), middle, stock_of([4])) fails BadView.no_direction
   expect plan == before
 }
+
+test "any stand gets a plan or a refusal, and never a panic" (
+  stand: Stand,
+  eye: Point,
+  stock: [Supply],
+) {
+  var plan = Plan {}
+  fill(edit plan, design_of(["rW", "bo"]), stand, eye, stock) catch _ {
+    expect plan == Plan {}
+    return
+  }
+
+  expect plan.cards.size == stand.seats.size
+}
+
+test "a stand that's in view gets a plan from exactly enough cards" (
+  places: [(i8, i8, i8, Bool)],
+  colors: [Rgb; 3],
+  shares: [u8; 2],
+) {
+  seats = places.map(((x, y, z, is_blocked)) => Seat {
+    row: "{y}",
+    position: Point { x: F64(x) / 4.0, y: F64(y) / 4.0, z: F64(z) / 4.0 },
+    is_blocked,
+  })
+
+  needed = seats.count(seat => not seat.is_blocked)
+  first = shares[0] * needed / 255
+  second = shares[1] * (needed - first) / 255
+  counts = [first, second, needed - first - second]
+  stock = List.filled_by(3, index => Supply { color: colors[index], count: u32(counts[index]) })
+
+  var plan = Plan {}
+  fill(edit plan, design_of(["rW", "Bo"]), Stand { ..wall(0, 0), seats }, viewpoint, stock)
+  for color, count in counts {
+    expect plan.cards.count(card => card == some(color)) == count
+  }
+}

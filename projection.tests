@@ -84,3 +84,30 @@ test "numbers that overflow are refused" {
   specks = Stand { ..stand_of([(0.0, 100.0, 0.0)]), card: Card { ..card, width: 1e-320 } }
   expect project(specks, origin, 1, 1) fails :out_of_scale
 }
+
+test "a square stays square and level, however its seats recede" (
+  degrees: u8,
+  tilt: i8,
+  recess: u8,
+) {
+  (heading, pitch) = ((F64(degrees) * 1.4).to_radians(), (F64(tilt) / 2.0).to_radians())
+
+  // Opposite corners recede equally, so the middle of the stand stays straight ahead.
+  near = 100.0
+  far = near + F64(recess)
+  corners = [(-0.2, 0.2, near), (0.2, 0.2, far), (-0.2, -0.2, far), (0.2, -0.2, near)]
+  stand = stand_of(corners.map(((right, up, depth)) => {
+    ahead = pitch.cos() - up * pitch.sin()
+    x = ahead * heading.sin() + right * heading.cos()
+    y = ahead * heading.cos() - right * heading.sin()
+    (depth * x, depth * y, depth * (pitch.sin() + up * pitch.cos()))
+  }))
+
+  // The near cards are 41 of their widths apart, from outer edge to outer edge.
+  middles = [(0.5, 0.5), (40.5, 0.5), (0.5, 40.5), (40.5, 40.5)]
+  for index, patch in project(stand, origin, 41, 41) {
+    (x, y) = middles[index]
+    half = 0.5 * near / corners[index].2
+    expect is_at(patch, x - half, y - half, x + half, y + half)
+  }
+}
