@@ -53,11 +53,6 @@ fn seated(queue: [Size], colors: [Size], seat_count: Size) -> List<Size?> {
 
   var cards = List<Size?>.filled(seat_count, none)
   for place, seat in queue {
-    invariant cards.size == seat_count
-    invariant every done in 0..place {
-      queue[done] < seat_count and cards[queue[done]] == some(colors[done])
-    }
-
     invariant every other in 0..cards.size { cards[other] is none or queue[..place].has(other) }
     invariant every color: Size {
       cards.count_of(some(color)) == colors[..place].count_of(color)

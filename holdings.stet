@@ -71,11 +71,6 @@ pub fn Holdings.give(edit self, seat: Size, color: Size) {
 
   if seat == @cards.size { @cards.push(color) } else { @cards[seat] = color }
   for to in 0..@color_count {
-    invariant @offers.size == @color_count and every heaps in @offers { heaps.size == @color_count }
-    invariant every from, heaps in @offers {
-      every other, heap in heaps { is_sound(heap.items(), @costs, @cards.size, from, other) }
-    }
-
     invariant every holder, from in @cards {
       every other, heap in @offers[from] {
         (holder == seat and other >= to) or has_seat(heap.items(), holder)
@@ -133,13 +128,6 @@ fn first_live_offer(edit heap: Heap<Offer>, cards: [Size], from: Size) -> Offer?
   claim every offer in heap.items() { result is some(best) and best.extra <= offer.extra }
 
   while heap.peek() is some(offer) {
-    invariant is_heap(heap.items(), is_better)
-    invariant every each in heap.items() { (old heap).items().has(each) }
-    invariant every seat, color in cards {
-      if color == from and has_seat((old heap).items(), seat) { has_seat(heap.items(), seat) }
-    }
-
-    proof heap_root_is_minimum(heap.items(), is_better)
     if cards[offer.seat] == from { return offer }
     heap.pop(is_better)
   }

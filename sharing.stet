@@ -42,10 +42,11 @@ pub fn share(costs: [List<Cost>], stock: [Size]) -> List<Size> {
     invariant identical(held.costs, costs)
       and held.color_count == stock.size
       and held.cards.size == seat
-    invariant left.size == stock.size and prices.size == stock.size
     invariant every color, count in stock { held.cards.count_of(color) + left[color] == count }
-    invariant every color, price in prices { price == 0 or left[color] == 0 }
+
+    // These two facts are what make the result the cheapest.
     invariant all_content(held, prices)
+      and every color, price in prices { price == 0 or left[color] == 0 }
 
     (chains, spare) = find_chains(edit held, left, prices)
     prices = raised(held, prices, chains, spare)
@@ -155,7 +156,7 @@ fn find_chains(edit held: Holdings, left: [Size], prices: [Cost]) -> (List<Chain
   })
 
   loop {
-    invariant held.is_like(old held)
+    // Dijkstra's invariant.
     invariant are_sound(old held, prices, chains) and are_cheapest(old held, prices, chains)
     invariant every color, chain in chains { not chain.is_final or left[color] == 0 }
 
@@ -168,7 +169,6 @@ fn find_chains(edit held: Holdings, left: [Size], prices: [Cost]) -> (List<Chain
       invariant are_sound(old held, prices, chains)
         and is_nearest(chains, from)
         and chains[from].is_final
-      invariant every color, chain in chains { not chain.is_final or left[color] == 0 }
       invariant every seat in 0..=newcomer {
         every color, chain in chains {
           if is_reached(old held, chains, seat)
@@ -193,7 +193,6 @@ fn nearest(chains: [Chain]) -> Size {
 
   var best: Size? = none
   for color, chain in chains {
-    invariant if best is some(other) { other < chains.size and not chains[other].is_final }
     invariant every seen in chains[..color] {
       seen.is_final or (best is some(other) and chains[other].cost <= seen.cost)
     }
@@ -246,7 +245,6 @@ fn pass_cards(edit held: Holdings, prices: [Cost], chains: [Chain], spare: Size)
   newcomer = held.cards.size
   var free = spare
   while chains[free].seat != newcomer {
-    invariant identical(held.costs, old held.costs) and held.color_count == old held.color_count
     invariant held.cards.size == newcomer
     invariant all_content(held, prices) and can_pass(held, prices, chains, spare)
     invariant free < chains.size and (chains[free].is_final or free == spare)

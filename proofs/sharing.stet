@@ -17,9 +17,6 @@ proof fn prices_add_up(prices: [Cost], cards: [Size]) {
   if cards.last() is some(last) {
     before = cards[..cards.size - 1]
     prices_add_up(prices, before)
-    prove every color in 0..prices.size {
-      cards.count_of(color) == before.count_of(color) + Int(color == last)
-    }
 
     sum_differs_at(
       range_list(0, prices.size),
