@@ -75,68 +75,8 @@ pub spec fn total_cost(costs: [List<Cost>], cards: [Size]) -> Int {
   total_cost(costs, cards[..cards.size - 1]) + (costs.get(cards.size - 1)?.get(last) else 0)
 }
 
-// At these prices, a seat with these costs would choose `color`.
-spec fn is_content(costs: [Cost], prices: [Cost], color: Int) -> Bool {
-  0 <= color < prices.size == costs.size
-    and every other, price in prices { costs[color] + prices[color] <= costs[other] + price }
-}
-
-spec fn all_content(held: Holdings, prices: [Cost]) -> Bool {
-  prices.size == held.color_count
-    and every seat, color in held.cards { is_content(held.costs[seat], prices, color) }
-}
-
 // The cheapest known chain that ends with `seat` taking some color.
 type Chain { seat: Size, cost: Int, is_final: Bool = false }
-
-// The seat is the next one to be served, or holds a color whose chain is final.
-spec fn is_reached(held: Holdings, chains: [Chain], seat: Int) -> Bool {
-  chains.size == held.color_count
-    and 0 <= seat < held.costs.size
-    and (seat == held.cards.size or (seat < held.cards.size and chains[held.cards[seat]].is_final))
-}
-
-// What a chain costs if it reaches `seat` and has it take `color`.
-spec fn cost_through(
-  held: Holdings,
-  prices: [Cost],
-  chains: [Chain],
-  seat: Int,
-  color: Int,
-) -> Int {
-  require is_reached(held, chains, seat), prices.size == chains.size, 0 <= color < chains.size
-
-  cost = held.costs[seat][color] + prices[color]
-  from = held.cards.get(seat) else return cost
-  chains[from].cost + cost - held.costs[seat][from] - prices[from]
-}
-
-// Each chain costs what it says, and the final ones are the cheapest.
-spec fn are_sound(held: Holdings, prices: [Cost], chains: [Chain]) -> Bool {
-  chains.size == prices.size and every color, chain in chains {
-    is_reached(held, chains, chain.seat)
-      and chain.cost == cost_through(held, prices, chains, chain.seat, color)
-      and (chain.is_final
-        or every other in chains { not other.is_final or other.cost <= chain.cost })
-  }
-}
-
-// No seat that the search has reached offers a cheaper chain.
-spec fn are_cheapest(held: Holdings, prices: [Cost], chains: [Chain]) -> Bool {
-  chains.size == prices.size and every seat in 0..=held.cards.size {
-    every color, chain in chains {
-      if is_reached(held, chains, seat) {
-        chain.cost <= cost_through(held, prices, chains, seat, color)
-      }
-    }
-  }
-}
-
-spec fn is_nearest(chains: [Chain], color: Int) -> Bool {
-  0 <= color < chains.size and every chain in chains {
-    if chain.is_final { chain.cost <= chains[color].cost } else { chains[color].cost <= chain.cost }
-  }
-}
 
 // Runs Dijkstra's search from the next seat, until it reaches a color that's still in the box.
 // Returns a chain for each color, and the color that it reached.
@@ -217,19 +157,6 @@ fn raised(held: Holdings, prices: [Cost], chains: [Chain], spare: Size) -> List<
   List.filled_by(prices.size, color => {
     prices[color] + if chains[color].is_final { chains[spare].cost - chains[color].cost } else { 0 }
   })
-}
-
-// Each seat on the way to `spare` would be content with the color that it's to take.
-spec fn can_pass(held: Holdings, prices: [Cost], chains: [Chain], spare: Int) -> Bool {
-  0 <= spare < chains.size and every color, chain in chains {
-    if chain.is_final or color == spare {
-      chain.seat < held.costs.size
-        and is_content(held.costs[chain.seat], prices, color)
-        and if held.cards.get(chain.seat) is some(from) {
-          from < chains.size and (chains[from].is_final or from == spare)
-        }
-    }
-  }
 }
 
 // Serves the next seat. Going back along the chain, each seat takes the card that has come free.
