@@ -12,3 +12,14 @@
 5. Each row's bundle holds exactly the cards that its seats need.
 6. A scarce color goes where it matters most: no other way to hand out the same cards looks closer to the design.
 7. From the viewpoint, the picture is upright, not mirrored and in proportion, whatever the shape of the stand.
+
+## Other rules
+- A seat's patch is read at 5 by 5 points, and the seat is in the lettering if most of them are marked. So a stroke that's thinner than half a card may be lost.
+- A seat in the lettering is matched only to the marked points, and any other seat only to the unmarked ones.
+- A color's score at a seat is its mean distance from those points in Oklab, and lower is better. Every seat counts the same, however far away it is.
+- If the lettering's own color runs out, it gets the nearest that's left, even if the background around it has that color too.
+- Blocked seats count when the picture is fitted to the stand, so blocking one doesn't move the picture. They too have to be in front of the viewpoint, so leave out seats that aren't part of the mosaic.
+- The viewer faces the mean position of the cards, with a level horizon. Cards are taken to face the viewer, and not to hide each other.
+- Seats with the same `row` text share a bundle. A row whose seats are all blocked has a bundle of zeros.
+- If there are too few cards and the viewpoint is bad as well, the failure is `TooFewCards`.
+- A new plan doesn't depend on the old one, and the same input always gives the same plan.

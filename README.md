@@ -1,2 +1,62 @@
 # Card mosaics for the stands
-A library for Rust programs that projects a design onto stadium seating, and gives each seat a colored card from the club's stock.
+A library for Rust programs that plans a giant picture made of cards held overhead. Give it a design, the seats' positions, a viewpoint and the club's stock of each color. It works out which part of the picture each seat covers from that viewpoint, and fills in each seat's card and each row's bundle.
+
+Lettering gets its colors first. After that, a scarce color goes where its replacement would look worst, and a shortage in a flat area is spread thinly over it.
+
+## Try it
+This builds the crate, prints the packing list for a sample stand of 8,000 seats, and saves a picture of it as seen from across the pitch.
+```sh
+stet build --lib rust mosaic.stet -o dist/rust
+cargo run --manifest-path hosts/rust/Cargo.toml -- dist/preview.svg
+```
+The caller is in hosts/rust, and test/hosts.sh runs its tests.
+
+## Use it
+Add `stet_mosaic = { path = "dist/rust" }` to your dependencies, with the path to that folder.
+```rust
+use stet_mosaic::{fill, Card, Design, Pixel, Plan, Point, Rgb, Seat, Stand, Supply};
+
+fn main() -> Result<(), Box<dyn std::error::Error>> {
+    let white = Rgb { red: 255, green: 255, blue: 255 };
+    let green = Rgb { red: 0, green: 130, blue: 60 };
+
+    // Two white pixels. The right one is lettering.
+    let pixels = [false, true].map(|is_lettering| Pixel { color: white, is_lettering }).to_vec();
+    let design = Design { width: 2, height: 1, pixels, backdrop: green };
+
+    // Seen from above, x points east and y points north. z is the height.
+    let seat = |x| Seat { row: "North 1".into(), position: Point { x, y: 40.0, z: 5.0 }, is_blocked: false };
+    let stand = Stand { seats: vec![seat(0.0), seat(0.5)], card: Card { width: 0.5, height: 0.5, lift: 2.0 } };
+    let viewpoint = Point { x: 0.0, y: -60.0, z: 20.0 };
+    let stock = [Supply { color: white, count: 1 }, Supply { color: green, count: 10 }];
+
+    let mut plan = Plan::with_defaults();
+    fill(&mut plan, &design, &stand, &viewpoint, &stock)?;
+
+    // A color is an index into the stock. The only white card went to the lettering.
+    assert_eq!(plan.cards, [Some(1), Some(0)]);
+    assert_eq!(plan.bundles["North 1"], [1, 1]);
+    Ok(())
+}
+```
+- The picture is centered on the seats, as large as fits without cropping or stretching it. Seats outside it show the `backdrop`. To move or shrink it, add margins to the artwork.
+- `fill` fails with `TooFewCards`, or with `BadView` if the viewpoint can't face all of the seats at once. Malformed input, such as a position that isn't finite, is rejected as a `CallError`.
+- `project` returns the rectangle of the picture that each seat covers, for drawing a preview.
+
+For 120,000 seats and an 8-megapixel photograph, with no card to spare, it took 0.5 s with 8 colors, and 2 s and 250 MB with 32. With 120 colors it took 13 s and 1.2 GB.
+
+## What's proved
+For every call of `fill` that returns:
+- Every usable seat gets exactly one card, and a blocked seat gets none.
+- No color is used more often than its stock allows.
+- If a color would suit a seat in the lettering better than the one it got, all the cards of that color are in the lettering already.
+- No other plan within the stock has a better total score for the lettering, or the same and a better one for the background.
+- Each row has a bundle, which counts exactly its seats' cards.
+- It fails with `TooFewCards` exactly when there are fewer cards than usable seats. After any failure, the plan is as it was.
+
+## What's only tested
+- The projection, and when a viewpoint is refused.
+- Reading the picture: which seats are in the lettering, and the score that says how well a color suits a seat. The two rules above about lettering take those as given.
+- The even spread of a shortage.
+- That a call finishes, and doesn't panic. Indexes and arithmetic are checked as it runs, and a panic would reach Rust as an error.
+- The Rust caller.
