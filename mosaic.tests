@@ -161,3 +161,53 @@ test "a stand that's in view gets a plan from exactly enough cards" (
     expect plan.cards.count(card => card == some(color)) == count
   }
 }
+
+// A flat stand at y = 100. Its rows are given from the top, each as its seats' x, and the last is
+// at z = 0.
+fn stand_of(rows: [List<F64>]) -> Stand {
+  var seats = List<Seat>()
+  for index, row in rows {
+    for x in row {
+      position = Point { x, y: 100.0, z: F64(rows.size - 1 - index) }
+      seats.push(Seat { row: "{index}", position, is_blocked: false })
+    }
+  }
+
+  Stand { ..wall(0, 0), seats }
+}
+
+fn leaning_stand() -> Stand {
+  stand_of(List.filled_by(4, row => List.filled_by(5, place => F64(3 - row + place))))
+}
+
+// Returns the plan for someone at y = 0, with cards to spare.
+fn plan_seen_from(x: F64, z: F64, rows: [Str], stand: Stand) -> Plan {
+  var plan = Plan {}
+  fill(edit plan, design_of(rows), stand, Point { x, y: 0.0, z }, stock_of([20, 20, 20]))
+  plan
+}
+
+test "a leaning stand shows the picture's corners" {
+  plan = plan_seen_from(3.5, 1.5, ["Wrrr", "rrrW"], leaning_stand())
+  expect drawn(plan, 5) == ["bbbbb", "wrrrb", "brrrw", "bbbbb"]
+}
+
+test "the picture stays where it is on a leaning stand when seats are blocked" {
+  var stand = leaning_stand()
+  for seat in 0..6 { stand.seats[seat].is_blocked = true }
+  plan = plan_seen_from(3.5, 1.5, ["Wrrr", "rrrW"], stand)
+  expect drawn(plan, 5) == ["-----", "-rrrb", "brrrw", "bbbbb"]
+
+  eye = Point { x: 3.5, y: 0.0, z: 1.5 }
+  expect projection.project(stand, eye, 4, 2) == projection.project(leaning_stand(), eye, 4, 2)
+}
+
+test "a stand that's wider than the picture shows the backdrop on each side" {
+  stand = stand_of(List.filled(2, [0.0, 1.0, 2.0, 3.0, 4.0, 5.0]))
+  expect drawn(plan_seen_from(2.5, 0.5, ["Wrrr", "rrrW"], stand), 6) == ["bwrrrb", "brrrwb"]
+}
+
+test "what falls on a stairway is lost" {
+  stand = stand_of(List.filled(2, [0.0, 1.0, 3.0, 4.0]))
+  expect drawn(plan_seen_from(2.0, 0.5, ["WrWrr", "rrWrW"], stand), 4) == ["wrrr", "rrrw"]
+}

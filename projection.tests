@@ -35,6 +35,22 @@ test "a picture of another shape is centered, and isn't cropped or stretched" {
   expect is_at(project(wall(), origin, 10, 20)[0], -5.0, 0.0, 5.0, 10.0)
 }
 
+test "on a wedge, the picture is centered where the outline balances, and reaches its slope" {
+  var places = List<(F64, F64, F64)>()
+  for z in 0..=3 {
+    for x in 0..=3 - z { places.push((F64(x), 100.0, F64(z))) }
+  }
+
+  patches = project(stand_of(places), Point { x: 1.0, y: 0.0, z: 1.0 }, 41, 41)
+  expect is_at(patches[0], -16.5, 34.5, 6.5, 57.5)
+  expect is_at(patches[5], 6.5, 11.5, 29.5, 34.5)
+}
+
+test "one card holds the whole picture" {
+  stand = Stand { ..stand_of([(0.0, 100.0, 0.0)]), card: Card { ..card, width: 2.0 } }
+  expect is_at(project(stand, origin, 10, 10)[0], -5.0, 0.0, 15.0, 10.0)
+}
+
 test "a card that's twice as far away covers half as much each way" {
   patches = project(stand_of([(0.0, 50.0, 0.0), (0.0, 100.0, 0.0)]), origin, 20, 20)
   expect is_at(patches[0], 0.0, 0.0, 20.0, 20.0)

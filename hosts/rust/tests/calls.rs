@@ -3,7 +3,8 @@
 use club::print::{packing_list, preview};
 use club::sample::{design, stand, stock, COLOR_NAMES, VIEWPOINT, WHITE};
 use std::collections::BTreeMap;
-use stet_mosaic::{fill, project, stet, BadView, FillFailure, Plan, Point, TooFewCards};
+use std::f64::consts::{PI, TAU};
+use stet_mosaic::{fill, project, stet, BadView, FillFailure, Patch, Plan, Point, TooFewCards};
 
 fn sample_plan() -> Plan {
     let mut plan = Plan::with_defaults();
@@ -56,6 +57,35 @@ fn the_lettering_stays_white_though_white_runs_out() {
     }
 
     assert!(seats_in_letters > 300, "only {seats_in_letters} seats are in the letters");
+}
+
+/// A point is inside the outline if every half turn around it has a corner of some patch.
+fn is_inside_outline(patches: &[Patch], x: f64, y: f64) -> bool {
+    let mut angles: Vec<f64> = patches
+        .iter()
+        .flat_map(|p| [(p.left, p.top), (p.right, p.top), (p.left, p.bottom), (p.right, p.bottom)])
+        .map(|corner| (corner.1 - y).atan2(corner.0 - x))
+        .collect();
+    angles.sort_by(f64::total_cmp);
+    angles.push(angles[0] + TAU);
+    angles.windows(2).all(|pair| pair[1] - pair[0] < PI)
+}
+
+#[test]
+fn the_picture_is_inside_the_outline_and_touches_it() {
+    let design = design(200);
+    let (width, height) = (design.width as f64, design.height as f64);
+    for viewpoint in [VIEWPOINT, Point { x: 55.0, y: -40.0, z: 15.0 }] {
+        let patches = project(&stand(), &viewpoint, design.width, design.height).unwrap();
+        let fits = |margin: f64| {
+            [-margin, width + margin].iter().all(|&x| {
+                [-margin, height + margin].iter().all(|&y| is_inside_outline(&patches, x, y))
+            })
+        };
+
+        assert!(fits(-1e-6), "a corner is off the stand from {viewpoint:?}");
+        assert!(!fits(1e-6), "the picture could be larger from {viewpoint:?}");
+    }
 }
 
 #[test]
