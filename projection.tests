@@ -127,3 +127,125 @@ test "a square stays square and level, however its seats recede" (
     expect is_at(patch, x - half, y - half, x + half, y + half)
   }
 }
+
+// A slow model of the outline, which never builds it. A point is inside if it's between two lines
+// that each join two corners of the patches.
+type Model { corners: List<(F64, F64)> }
+
+fn Model.of(patches: [Patch]) -> Model {
+  var corners = List<(F64, F64)>()
+  for patch in patches {
+    for x in [patch.left, patch.right] { corners.extend([(x, patch.top), (x, patch.bottom)]) }
+  }
+
+  Model { corners }
+}
+
+// Returns the outline's top and bottom at `x`. Beside the outline, the top is below the bottom.
+fn Model.span_at(self, x: F64) -> (F64, F64) {
+  var top = F64.infinity(), bottom = -F64.infinity()
+  for (x0, y0) in @corners {
+    for (x1, y1) in @corners {
+      if x0 <= x <= x1 and x0 < x1 {
+        y = y0 + (y1 - y0) * ((x - x0) / (x1 - x0))
+        top = min(top, y)
+        bottom = max(bottom, y)
+      }
+    }
+  }
+
+  (top, bottom)
+}
+
+// Says whether the picture would be inside the outline with `margin` more pixels on each side.
+fn Model.holds(self, width: F64, height: F64, margin: F64) -> Bool {
+  [-margin, width + margin].all(x => {
+    (top, bottom) = @span_at(x)
+    top <= -margin and height + margin <= bottom
+  })
+}
+
+// Cuts the outline into a strip between each corner and the next. A strip's edges are straight, so
+// Simpson's rule weighs it exactly.
+fn Model.balance_point(self) -> (F64, F64) {
+  cuts = @corners.map(corner => corner.0).sorted_by(x => x)
+  var area = 0.0, moment_x = 0.0, moment_y = 0.0
+  for index in 1..cuts.size {
+    (left, right) = (cuts[index - 1], cuts[index])
+    for (x, weight) in [(left, 1.0), ((left + right) / 2.0, 4.0), (right, 1.0)] {
+      (top, bottom) = @span_at(x)
+      part = weight * (right - left) * (bottom - top)
+      area += part
+      moment_x += part * x
+      moment_y += part * (top + bottom) / 2.0
+    }
+  }
+
+  (moment_x / area, moment_y / area)
+}
+
+fn expect_placed_by_the_rule(stand: Stand, viewpoint: Point, width: Size, height: Size) {
+  patches = project(stand, viewpoint, width, height)
+  model = Model.of(patches)
+  expect model.holds(F64(width), F64(height), -1e-6)
+  expect not model.holds(F64(width), F64(height), 1e-6)
+
+  (x, y) = model.balance_point()
+  expect (x - F64(width) / 2.0).abs() < 1e-6 and (y - F64(height) / 2.0).abs() < 1e-6
+
+  for patch in patches {
+    shape = (patch.right - patch.left) / (patch.bottom - patch.top)
+    expect (shape - stand.card.width / stand.card.height).abs() < 1e-6
+  }
+}
+
+type Side = Int where 1 <= it <= 50
+type SeatCount = Int where 1 <= it <= 8
+
+test "on any stand, the picture is centered in the outline, and as large as fits inside it" (
+  places: [(i8, i8, i8); 8],
+  count: SeatCount,
+  eye: (i8, i8),
+  card_size: (Side, Side),
+  width: Side,
+  height: Side,
+) {
+  stand = Stand {
+    ..stand_of(places[..count].map(((x, y, z)) => {
+      (F64(x) / 4.0, 150.0 + F64(y) / 4.0, F64(z) / 4.0)
+    })),
+    card: Card { width: F64(card_size.0) / 10.0, height: F64(card_size.1) / 10.0, lift: 2.0 },
+  }
+
+  viewpoint = Point { x: F64(eye.0), y: 0.0, z: F64(eye.1) }
+  expect_placed_by_the_rule(stand, viewpoint, width, height)
+}
+
+// The cards touch, so rounding leaves many corners just apart, or just off one line.
+test "on any part of a grid, whichever way it faces, the picture is placed by the same rule" (
+  has_seat: [Bool; 12],
+  degrees: u8,
+  width: Side,
+  height: Side,
+) {
+  cells = List.filled_by(12, cell => cell).filter(cell => has_seat[cell])
+  if cells.is_empty() { return }
+
+  across = F64(cells.sum(cell => cell % 4)) / F64(cells.size)
+  up = F64(cells.sum(cell => cell / 4)) / F64(cells.size)
+  places = cells.map(cell => facing(degrees, F64(cell % 4) - across, F64(cell / 4) - up))
+  expect_placed_by_the_rule(stand_of(places), origin, width, height)
+}
+
+// Returns a place on a wall that's 100 from the origin and faces it.
+fn facing(degrees: u8, right: F64, up: F64) -> (F64, F64, F64) {
+  heading = (F64(degrees) * 1.4).to_radians()
+  (100.0 * heading.sin() + right * heading.cos(), 100.0 * heading.cos() - right * heading.sin(), up)
+}
+
+test "blocking any seats of any stand doesn't move the picture" (places: [(i8, i8, i8, Bool)]) {
+  open = stand_of(places.map(((x, y, z, _)) => (F64(x), 500.0 + F64(y), F64(z))))
+  var blocked = copy open
+  for index, place in places { blocked.seats[index].is_blocked = place.3 }
+  expect project(blocked, origin, 30, 20) == project(open, origin, 30, 20)
+}
