@@ -1,8 +1,7 @@
 # Notes
 
 ## Open questions
-- **Where does the picture go on the stand?** The spec gives only a viewpoint. The picture is centered on the seats, as large as fits without cropping or stretching it. To move or shrink it, the tool adds margins to the artwork.
-- **Where does a color matter most?** The spec doesn't say. Here it's wherever the card that would replace it would look most wrong. Apart from lettering, the artist can't mark one area as more important than another.
+None.
 
 ## Rules that must always hold
 1. Every usable seat gets exactly one card, and a blocked seat gets none.
@@ -10,15 +9,18 @@
 3. A seat in the lettering never goes without a better color that's in the background or still in the box.
 4. If there are too few cards, or anything else is refused, the plan that we had stays as it was.
 5. Each row's bundle holds exactly the cards that its seats need.
-6. A scarce color goes where it matters most: no other way to hand out the same cards looks closer to the design.
+6. A scarce color goes where it matters most: no other way to hand out the same cards looks closer to the design. A color matters most where its replacement would look worst.
 7. From the viewpoint, the picture is upright, not mirrored and in proportion, whatever the shape of the stand.
+8. No part of the picture lies outside the stand's outline, and it couldn't be larger about the same middle, rounding aside. README.md says what the outline and the middle are.
+9. Blocking a seat never moves the picture.
 
 ## Other rules
 - A seat's patch is read at 5 by 5 points, and the seat is in the lettering if most of them are marked. So a stroke that's thinner than half a card may be lost.
 - A seat in the lettering is matched only to the marked points, and any other seat only to the unmarked ones.
 - A color's score at a seat is its mean distance from those points in Oklab, and lower is better. Every seat counts the same, however far away it is.
 - If the lettering's own color runs out, it gets the nearest that's left, even if the background around it has that color too.
-- Blocked seats count when the picture is fitted to the stand, so blocking one doesn't move the picture. They too have to be in front of the viewpoint, so leave out seats that aren't part of the mosaic.
+- Apart from lettering, the artist can't mark one area as more important than another.
+- Blocked seats too have to be in front of the viewpoint, so leave out seats that aren't part of the mosaic.
 - The viewer faces the mean position of the cards, with a level horizon. Cards are taken to face the viewer, and not to hide each other.
 - Seats with the same `row` text share a bundle. A row whose seats are all blocked has a bundle of zeros.
 - If there are too few cards and the viewpoint is bad as well, the failure is `TooFewCards`.

@@ -39,7 +39,9 @@ fn main() -> Result<(), Box<dyn std::error::Error>> {
     Ok(())
 }
 ```
-- The picture is centered on the seats, as large as fits without cropping or stretching it. Seats outside it show the `backdrop`. To move or shrink it, add margins to the artwork.
+- The stand's outline is the shape of a rubber band around all the whole cards, as seen from the viewpoint. Blocked seats count, so blocking one never moves the picture.
+- The picture's middle is at the center of the outline's area, where that shape would balance. The picture is upright, in proportion, and as large as it can be with all four corners inside the outline or on it. Seats outside it show the `backdrop`. To move or shrink it, add margins to the artwork.
+- Whatever falls on a gap inside the outline is lost, such as on a stairway, a blocked seat or a hollow in the stand's edge. The picture isn't moved to avoid gaps, so look at the preview.
 - `fill` fails with `TooFewCards`, or with `BadView` if the viewpoint can't face all of the seats at once. Malformed input, such as a position that isn't finite, is rejected as a `CallError`.
 - `project` returns the rectangle of the picture that each seat covers, for drawing a preview.
 
@@ -56,6 +58,7 @@ For every call of `fill` that returns:
 
 ## What's only tested
 - The projection, and when a viewpoint is refused.
+- Where the picture goes: that it's centered in the outline, as large as fits inside it, and not moved by blocking seats. This is tried on generated stands, with a slow model of the outline.
 - Reading the picture: which seats are in the lettering, and the score that says how well a color suits a seat. The two rules above about lettering take those as given.
 - The even spread of a shortage.
 - That a call finishes, and doesn't panic. Indexes and arithmetic are checked as it runs, and a panic would reach Rust as an error.

@@ -1,6 +1,7 @@
 // Works out which part of the picture each seat's card covers, for someone at the viewpoint.
 
-import vectors { Vec3, vec3 }
+import vectors { Vec3, vec2, vec3 }
+import ./outline { Outline, Spot }
 
 pub type Coordinate = F64 where it.is_finite(), "a coordinate must be a finite number"
 pub type Length = F64 where it.is_finite() and it > 0.0, "a length must be finite and over 0"
@@ -46,8 +47,9 @@ BadView is Shown {
   }
 }
 
-// Returns each seat's patch of a picture that's `width` by `height` pixels. The picture is centered
-// on the stand, as large as fits without cropping or stretching it.
+// Returns each seat's patch of a picture that's `width` by `height` pixels. The stand's outline
+// is the shape of a rubber band around all the cards, as they're seen. The picture's middle is at
+// the center of that area, and it's as large as fits inside the outline without being stretched.
 export fn project(
   stand: Stand,
   viewpoint: Point,
@@ -66,7 +68,7 @@ export fn project(
     seen.push(camera.see(offset, stand.card) else fail BadView.seat_out_of_view(index))
   }
 
-  patches = fit(seen, F64(width), F64(height))
+  patches = fit(seen, F64(width), F64(height)) else fail BadView.out_of_scale
   if not patches.all(patch => patch.is_finite()) { fail BadView.out_of_scale }
   patches
 }
@@ -113,22 +115,40 @@ fn Camera.see(self, offset: Vec3<F64>, card: Card) -> Patch? {
 }
 
 // Converts patches on the camera's screen to pixels. One scale serves both directions, which keeps
-// the picture in proportion.
-fn fit(seen: [Patch], width: F64, height: F64) -> List<Patch> {
+// the picture in proportion. Returns none if the outline is too thin to compute with.
+fn fit(seen: [Patch], width: F64, height: F64) -> List<Patch>? {
   require not seen.is_empty()
 
-  var outline = seen[0]
-  for patch in seen { outline = outline.joined(patch) }
+  var bounds = seen[0]
+  for patch in seen { bounds = bounds.joined(patch) }
 
-  scale = max(width / (outline.right - outline.left), height / (outline.bottom - outline.top))
-  origin_x = width / 2.0 - scale * (outline.left + outline.right) / 2.0
-  origin_y = height / 2.0 - scale * (outline.top + outline.bottom) / 2.0
+  // The outline is found in fractions of the bounds, so that its area can't overflow.
+  size = vec2(bounds.right - bounds.left, bounds.bottom - bounds.top)
+  center = vec2(bounds.left + bounds.right, bounds.top + bounds.bottom).scale(0.5)
+  corners = seen.flat_map(patch => patch.corners())
+  outline = Outline.around(corners.map(corner => (corner - center).over(size).map(snapped)))
+  middle = outline.middle()
+  scale = try outline.scale_to_hold(middle, vec2(width, height).over(size))
+
+  origin_x = width / 2.0 - scale * (center.x + middle.x * size.x)
+  origin_y = height / 2.0 - scale * (center.y + middle.y * size.y)
   seen.map(patch => Patch {
     left: origin_x + scale * patch.left,
     top: origin_y + scale * patch.top,
     right: origin_x + scale * patch.right,
     bottom: origin_y + scale * patch.bottom,
   })
+}
+
+// Moves a fraction onto the edge of the bounds if only rounding keeps it off. A stand that looks
+// like a rectangle then has exactly that outline. Its cards often fall right between two pixels, or
+// two cells of the dither, where the last digit would decide their colors.
+fn snapped(fraction: F64) -> F64 {
+  if fraction.abs() > 0.5 - 1e-9 { F64.copysign(0.5, fraction) } else { fraction }
+}
+
+fn Patch.corners(self) -> List<Spot> {
+  [vec2(@left, @top), vec2(@right, @top), vec2(@left, @bottom), vec2(@right, @bottom)]
 }
 
 fn Patch.joined(self, other: Patch) -> Patch {

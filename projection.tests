@@ -119,11 +119,14 @@ test "a square stays square and level, however its seats recede" (
     (depth * x, depth * y, depth * (pitch.sin() + up * pitch.cos()))
   }))
 
-  // The near cards are 41 of their widths apart, from outer edge to outer edge.
-  middles = [(0.5, 0.5), (40.5, 0.5), (0.5, 40.5), (40.5, 40.5)]
+  // The cards' middles are 40 near cards apart. The far cards look smaller, so it's their outer
+  // corners that the picture reaches.
+  near_size = 41.0 / (40.0 + near / far)
+  (low, high) = (20.5 - 20.0 * near_size, 20.5 + 20.0 * near_size)
+  middles = [(low, low), (high, low), (low, high), (high, high)]
   for index, patch in project(stand, origin, 41, 41) {
     (x, y) = middles[index]
-    half = 0.5 * near / corners[index].2
+    half = 0.5 * near_size * near / corners[index].2
     expect is_at(patch, x - half, y - half, x + half, y + half)
   }
 }
@@ -248,4 +251,55 @@ test "blocking any seats of any stand doesn't move the picture" (places: [(i8, i
   var blocked = copy open
   for index, place in places { blocked.seats[index].is_blocked = place.3 }
   expect project(blocked, origin, 30, 20) == project(open, origin, 30, 20)
+}
+
+test "a stand that looks like a rectangle is fitted as one, to the last digit" (
+  columns: SeatCount,
+  rows: SeatCount,
+  degrees: u8,
+  width: Side,
+  height: Side,
+) {
+  offsets = List.filled_by(columns * rows, cell => {
+    right = F64(cell % columns) - F64(columns - 1) / 2.0
+    (x, y, z) = facing(degrees, right, F64(cell / columns) - F64(rows - 1) / 2.0)
+    vec3(x, y, z)
+  })
+
+  camera = Camera.facing(middle_of(offsets))
+  seen = offsets.filter_map(offset => camera.see(offset, card))
+  var all = seen[0]
+  for patch in seen { all = all.joined(patch) }
+  scale = max(F64(width) / (all.right - all.left), F64(height) / (all.bottom - all.top))
+
+  patches = project(stand_of(offsets.map(at => (at.x, at.y, at.z))), origin, width, height)
+  for index, patch in patches {
+    expect patch.left
+      == F64(width) / 2.0 - scale * (all.left + all.right) / 2.0 + scale * seen[index].left
+    expect patch.top
+      == F64(height) / 2.0 - scale * (all.top + all.bottom) / 2.0 + scale * seen[index].top
+  }
+}
+
+test "a thin stand, or one in any unit, is placed by the same rule" {
+  unit = each(1e-100, 1e-3, 1.0, 1e3, 1e100)
+  places = each([(0.0, 0.0), (150.0, 0.0)], [(0.0, 0.0), (0.0, 60.0)], [(0.0, 0.0), (150.0, 60.0)])
+  stand = Stand {
+    ..stand_of(places.map(((x, z)) => (x * unit, 100.0 * unit, z * unit))),
+    card: Card { width: 0.2 * unit, height: 0.2 * unit, lift: 0.0 },
+  }
+
+  expect_placed_by_the_rule(stand, origin, 4, 1)
+}
+
+test "a seat that's barely in front of the viewpoint isn't refused" {
+  depth = each(1e-3, 1e-15, 1e-200)
+  model = Model.of(project(stand_of([(-5.0, 100.0, 0.0), (5.0, depth, 0.0)]), origin, 40, 10))
+  expect model.holds(40.0, 10.0, -1e-6) and not model.holds(40.0, 10.0, 1e-6)
+}
+
+test "cards that are too small to give the outline an area are refused" {
+  diagonal = stand_of([(-1.0, 100.0, -1.0), (1.0, 100.0, 1.0)])
+  specks = Stand { ..diagonal, card: Card { width: 1e-30, height: 1e-30, lift: 0.0 } }
+  expect project(specks, origin, 1, 1) fails :out_of_scale
 }
