@@ -1,3 +1,5 @@
+import ./reference
+
 const black = Rgb { red: 0, green: 0, blue: 0 }
 const gray = Rgb { red: 128, green: 128, blue: 128 }
 const white = Rgb { red: 255, green: 255, blue: 255 }
@@ -50,4 +52,21 @@ test "a seat outside the picture shows the backdrop" {
 
 test "no two colors are further apart than black and white" (a: Rgb, b: Rgb) {
   expect 0 <= distance(a.shade(), b.shade()) <= 10_000
+}
+
+test "the primary colors have their published shades" {
+  (color, published) = each(
+    (red, vec3(0.62796, 0.22486, 0.12585)),
+    (Rgb { ..black, green: 255 }, vec3(0.86644, -0.23389, 0.17950)),
+    (Rgb { ..black, blue: 255 }, vec3(0.45201, -0.03246, -0.31153)),
+    (white, vec3(1.0, 0.0, 0.0)),
+    (black, vec3(0.0, 0.0, 0.0)),
+  )
+
+  expect (color.shade() - published).length() < 1e-5
+}
+
+test "the distance between any two colors is Oklab's, to the nearest step" (a: Rgb, b: Rgb) {
+  // The published formulas have ten digits, which could tip a half step either way.
+  expect (F64(distance(a.shade(), b.shade())) - reference.distance(a, b)).abs() < 0.501
 }

@@ -74,6 +74,22 @@ test "a scarce color goes where the next best would look worst" {
   expect drawn(plan_for(["rrbb"], wall(4, 1), [2, 0, 0, 2]), 4) == ["oobb"]
 }
 
+test "a darker card of the right hue beats one that's just as light and of the wrong hue" {
+  // In Oklab, the first two differ only from red to green, and the last two from blue to yellow.
+  rose = Rgb { red: 210, green: 132, blue: 156 }
+  teal = Rgb { red: 75, green: 179, blue: 161 }
+  violet = Rgb { red: 134, green: 155, blue: 221 }
+  ochre = Rgb { red: 183, green: 156, blue: 81 }
+  (color, wrong) = each((rose, teal), (teal, rose), (violet, ochre), (ochre, violet))
+  darker = Rgb { red: color.red - 25, green: color.green - 25, blue: color.blue - 25 }
+
+  design = Design { ..design_of(["b"]), pixels: [Pixel { color, is_lettering: each(false, true) }] }
+  stock = [Supply { color: wrong, count: 1 }, Supply { color: darker, count: 1 }]
+  var plan = Plan {}
+  fill(edit plan, design, wall(1, 1), viewpoint, stock)
+  expect plan.cards == [some(1)]
+}
+
 test "a shortage is spread evenly over a flat area" {
   // A quarter of the red is missing, which is 16 cards in each block of 8 by 8.
   rows = drawn(plan_for(["r"], wall(32, 32), [0, 0, 768, 999]), 32)

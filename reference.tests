@@ -1,0 +1,28 @@
+// A slow model of how the picture is read, for tests to compare with. It's written from the rules
+// in NOTES.md, and mustn't call the code that it checks.
+
+import ./design { Rgb }
+
+// These are the formulas that Björn Ottosson published with Oklab.
+pub fn oklab(color: Rgb) -> (F64, F64, F64) {
+  (red, green, blue) = (light_of(color.red), light_of(color.green), light_of(color.blue))
+  long = (0.4122214708 * red + 0.5363325363 * green + 0.0514459929 * blue).cbrt()
+  medium = (0.2119034982 * red + 0.6806995451 * green + 0.1073969566 * blue).cbrt()
+  short = (0.0883024619 * red + 0.2817188376 * green + 0.6299787005 * blue).cbrt()
+  lightness = 0.2104542553 * long + 0.7936177850 * medium - 0.0040720468 * short
+  green_to_red = 1.9779984951 * long - 2.4285922050 * medium + 0.4505937099 * short
+  blue_to_yellow = 0.0259040371 * long + 0.7827717662 * medium - 0.8086757660 * short
+  (lightness, green_to_red, blue_to_yellow)
+}
+
+// Undoes sRGB's curve.
+fn light_of(channel: u8) -> F64 {
+  level = F64(channel) / 255.0
+  if level <= 0.04045 { level / 12.92 } else { ((level + 0.055) / 1.055).pow(2.4) }
+}
+
+// The distance in Oklab, where black to white is 10,000.
+pub fn distance(a: Rgb, b: Rgb) -> F64 {
+  (from, to) = (oklab(a), oklab(b))
+  10_000.0 * ((from.0 - to.0).powi(2) + (from.1 - to.1).powi(2) + (from.2 - to.2).powi(2)).sqrt()
+}
