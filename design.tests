@@ -1,3 +1,4 @@
+import random
 import ./reference
 
 const black = Rgb { red: 0, green: 0, blue: 0 }
@@ -44,6 +45,38 @@ test "a seat is in the lettering if most of it is, and then wants only the lette
   expect not outside.is_lettering and outside.mismatches[0] == 0
 }
 
+test "13 marked points of the 25 put a seat in the lettering, and 12 don't" (seed: Int) {
+  var rng = random.new(seed)
+  for marked in 0..=25 {
+    var design = design_of(["wwwww"; 5])
+    for point in 0..marked { design.pixels[point].is_lettering = true }
+    rng.shuffle(edit design.pixels)
+    expect wish(design, 0.0, 0.0, 5.0, 5.0).is_lettering == (marked >= 13)
+  }
+}
+
+test "a patch is read at the middles of 5 by 5 cells, which count the same, and nowhere else" {
+  // Each cell is 11 by 11 pixels, and one pixel in the whole patch is white.
+  var design = design_of(List.filled(55, ".".repeat(55)).map(row => row[..]))
+  for index in 0..design.pixels.size {
+    design.pixels[index].color = white
+    is_read = index % 55 % 11 == 5 and index / 55 % 11 == 5
+    expect wish(design, 0.0, 0.0, 55.0, 55.0).mismatches[0] == if is_read { 400 } else { 0 }
+    design.pixels[index].color = black
+  }
+}
+
+test "a pixel has its top and left edges, and not the other two" {
+  // The points are at 0, 1, 2, 3 and 4 each way, so just 2 by 2 of them are in the picture.
+  found = wish(Design { ..design_of(["ww", "ww"]), backdrop: black }, -0.5, -0.5, 4.5, 4.5)
+  expect found.mismatches[0] == 4 * 400
+}
+
+test "a seat that's mostly outside the picture isn't in the lettering, and shows the backdrop" {
+  found = wish(design_of(["WWWW", "WWWW", "WWWW"]), -1.0, -2.0, 4.0, 3.0)
+  expect not found.is_lettering and found.mismatches[3] == 0
+}
+
 test "a seat outside the picture shows the backdrop" {
   (x, y) = each((-1.0, 0.0), (1.0, 0.0), (0.0, -1.0), (0.0, 1.0), (1e300, -1e300))
   found = wish(design_of(["W"]), x, y, x + 1.0, y + 1.0)
@@ -69,4 +102,34 @@ test "the primary colors have their published shades" {
 test "the distance between any two colors is Oklab's, to the nearest step" (a: Rgb, b: Rgb) {
   // The published formulas have ten digits, which could tip a half step either way.
   expect (F64(distance(a.shade(), b.shade())) - reference.distance(a, b)).abs() < 0.501
+}
+
+test "any patch of any design is read as the slow model reads it" (seed: Int, cards: [Rgb; 3]) {
+  var rng = random.new(seed)
+  (width, height) = (1 + rng.below(6), 1 + rng.below(6))
+
+  // With only three levels, neighbors often share a channel or two.
+  levels: [u8; 3] = [0, 110, 255]
+  inks = List.filled_by(4, _ => {
+    Rgb { red: levels[rng.below(3)], green: levels[rng.below(3)], blue: levels[rng.below(3)] }
+  })
+
+  pixels = List.filled_by(width * height, _ => {
+    Pixel { color: inks[rng.below(4)], is_lettering: rng.below(3) > 0 }
+  })
+
+  design = Design { width, height, pixels, backdrop: inks[0] }
+  for _ in 0..10 {
+    // A patch may hang over any edge of the picture.
+    (x, y) = (rng.float() * F64(width), rng.float() * F64(height))
+    (reach_x, reach_y) = (2.0 * rng.float(), 2.0 * rng.float())
+    patch = Patch { left: x - reach_x, top: y - reach_y, right: x + reach_x, bottom: y + reach_y }
+
+    found = design.wish_at(patch, cards.map(card => card.shade()))
+    expect found.is_lettering == reference.is_in_lettering(design, patch)
+    for color, card in cards {
+      // Each distance is rounded to the nearest step, and then their mean is rounded down.
+      expect -1.5 < F64(found.mismatches[color]) - reference.score(design, patch, card) < 0.501
+    }
+  }
 }

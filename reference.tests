@@ -1,7 +1,8 @@
 // A slow model of how the picture is read, for tests to compare with. It's written from the rules
 // in NOTES.md, and mustn't call the code that it checks.
 
-import ./design { Rgb }
+import ./design { Design, Pixel, Rgb }
+import ./projection { Patch }
 
 // These are the formulas that Björn Ottosson published with Oklab.
 pub fn oklab(color: Rgb) -> (F64, F64, F64) {
@@ -25,4 +26,36 @@ fn light_of(channel: u8) -> F64 {
 pub fn distance(a: Rgb, b: Rgb) -> F64 {
   (from, to) = (oklab(a), oklab(b))
   10_000.0 * ((from.0 - to.0).powi(2) + (from.1 - to.1).powi(2) + (from.2 - to.2).powi(2)).sqrt()
+}
+
+// Returns what's at the middle of each cell, if the patch is cut into 5 by 5.
+fn points_under(design: Design, patch: Patch) -> List<Pixel> {
+  var points = List<Pixel>()
+  for down in [0.1, 0.3, 0.5, 0.7, 0.9] {
+    for across in [0.1, 0.3, 0.5, 0.7, 0.9] {
+      x = patch.left + across * (patch.right - patch.left)
+      y = patch.top + down * (patch.bottom - patch.top)
+      var found = Pixel { color: design.backdrop, is_lettering: false }
+      for row, pixels in design.pixels.chunks(design.width).list() {
+        for column, pixel in pixels {
+          if F64(column) <= x < F64(column + 1) and F64(row) <= y < F64(row + 1) { found = pixel }
+        }
+      }
+
+      points.push(found)
+    }
+  }
+
+  points
+}
+
+pub fn is_in_lettering(design: Design, patch: Patch) -> Bool {
+  points_under(design, patch).count(point => point.is_lettering) >= 13
+}
+
+// The card's mean distance from the points that are of the seat's own kind, with no rounding.
+pub fn score(design: Design, patch: Patch, card: Rgb) -> F64 {
+  is_lettering = is_in_lettering(design, patch)
+  points = points_under(design, patch).filter(point => point.is_lettering == is_lettering)
+  points.sum(point => distance(point.color, card)) / F64(points.size)
 }
