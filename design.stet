@@ -42,6 +42,7 @@ pub fn Rgb.shade(self) -> Shade {
 // Returns the wish of the seat that covers `patch`. It's in the lettering if most of the patch is.
 pub fn Design.wish_at(self, patch: Patch, palette: [Shade]) -> Wish {
   claim result.mismatches.size == palette.size
+  claim result.is_lettering == @is_lettering_under(patch)
 
   samples = @samples_in(patch)
   is_lettering = 2 * samples.count(sample => sample.is_lettering) > samples.size
@@ -52,7 +53,30 @@ pub fn Design.wish_at(self, patch: Patch, palette: [Shade]) -> Wish {
   Wish { is_lettering, mismatches: palette.map(card => mismatch(runs, card)) }
 }
 
+// The terms below state the rules with their own numbers, so that a slip in the code can't change
+// them too.
+pub spec fn Design.is_lettering_under(self, patch: Patch) -> Bool {
+  @points_under(patch).count(point => point.is_lettering) >= 13
+}
+
+// What's at the middle of each cell, line by line, if the patch is cut into 5 by 5.
+spec fn Design.points_under(self, patch: Patch) -> [Pixel] {
+  range_list(0, 25).map(cell => @point_under(patch, cell))
+}
+
+spec fn Design.point_under(self, patch: Patch, cell: Int) -> Pixel {
+  x = patch.left + (patch.right - patch.left) * ((F64(cell % 5) + 0.5) / 5.0)
+  y = patch.top + (patch.bottom - patch.top) * ((F64(cell / 5 % 5) + 0.5) / 5.0)
+  outside = Pixel { color: @backdrop, is_lettering: false }
+  column = x.floor().to_int() else return outside
+  row = y.floor().to_int() else return outside
+  if not (0 <= column < @width and 0 <= row < @height) { return outside }
+  @pixels.get(row * @width + column) else outside
+}
+
 fn Design.samples_in(self, patch: Patch) -> List<Pixel> {
+  claim result == @points_under(patch)
+
   List.filled_by(sample_count, index => {
     x = sample_position(patch.left, patch.right, index % samples_per_side)
     y = sample_position(patch.top, patch.bottom, index / samples_per_side)
