@@ -1,5 +1,7 @@
 // Reads the part of the picture that a seat covers, and says how well each color would show it.
 
+part proofs/design
+
 import colors
 import vectors { Vec3, vec3 }
 import ./projection { Patch, PixelCount }
@@ -43,6 +45,7 @@ pub fn Rgb.shade(self) -> Shade {
 pub fn Design.wish_at(self, patch: Patch, palette: [Shade]) -> Wish {
   claim result.mismatches.size == palette.size
   claim result.is_lettering == @is_lettering_under(patch)
+  claim every color, card in palette { result.mismatches[color] == @mismatch_under(patch, card) }
 
   samples = @samples_in(patch)
   is_lettering = 2 * samples.count(sample => sample.is_lettering) > samples.size
@@ -57,6 +60,20 @@ pub fn Design.wish_at(self, patch: Patch, palette: [Shade]) -> Wish {
 // them too.
 pub spec fn Design.is_lettering_under(self, patch: Patch) -> Bool {
   @points_under(patch).count(point => point.is_lettering) >= 13
+}
+
+// Only the points of the seat's own kind count, and there are at least 13 of those.
+pub spec fn Design.mismatch_under(self, patch: Patch, card: Shade) -> Int {
+  is_lettering = @is_lettering_under(patch)
+  mean_steps(@points_under(patch).filter(point => point.is_lettering == is_lettering), card)
+}
+
+spec fn mean_steps(points: [Pixel], card: Shade) -> Int {
+  points.sum(point => steps_between(point.color.shade(), card)) / max(points.size, 1)
+}
+
+spec fn steps_between(a: Shade, b: Shade) -> Int {
+  ((a - b).length() * 10_000.0).round().to_int() else 0
 }
 
 // What's at the middle of each cell, line by line, if the patch is cut into 5 by 5.
@@ -99,6 +116,14 @@ fn Design.pixel_at(self, x: F64, y: F64) -> Pixel? {
 type Run { shade: Shade, size: Size }
 
 fn runs_of(samples: [Pixel]) -> List<Run> {
+  claim result.sum(run => run.size) == samples.size
+  claim every card: Shade {
+    result.sum(run => run.size * steps_between(run.shade, card))
+      == samples.sum(sample => steps_between(sample.color.shade(), card))
+  } by {
+    runs_add_up(result, samples, card)
+  }
+
   samples
     .chunks_by(sample => sample.color)
     .map(chunk => Run { shade: chunk[0].color.shade(), size: chunk.size })
@@ -107,6 +132,10 @@ fn runs_of(samples: [Pixel]) -> List<Run> {
 // Returns the mean distance to the samples. The distance to their mean would be simpler, but would
 // put a fringe of some third color along each edge, such as gray between black and white.
 fn mismatch(runs: [Run], card: Shade) -> u16 {
+  claim result
+    == runs.sum(run => run.size * steps_between(run.shade, card))
+      / max(runs.sum(run => run.size), 1)
+
   total = runs.sum(run => run.size * distance(run.shade, card))
   u16(total / runs.sum(run => run.size))
 }
