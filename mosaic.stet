@@ -1,7 +1,7 @@
 // Plans a picture that's made of cards held up in a stadium's stand.
 
 import ./dealing { Request }
-import ./design { Design, Rgb }
+import ./design { Design, Rgb, Wish }
 import ./projection { BadView, Patch, Point, Seat, Stand }
 
 // The cards of one color that the club owns. A plan names a color by its index in the stock.
@@ -74,6 +74,17 @@ export fn fill(edit plan: Plan, design: Design, stand: Stand, viewpoint: Point, 
 
 fn requests_of(design: Design, stand: Stand, viewpoint: Point, stock: [Supply]) -> List<Request>
     fails BadView {
+  // This ties the rules about lettering and the best plan to the picture. Each seat's request comes
+  // from its own patch, which is the one that `project` gives for a preview.
+  claim if succeeds {
+    projection.project(stand, viewpoint, design.width, design.height) returns projected
+      and result.size == stand.seats.size
+      and every seat, request in result {
+        request.is_usable == not stand.seats[seat].is_blocked
+          and is_wish_for(request.wish, design, projected[seat], stock)
+      }
+  }
+
   patches = projection.project(stand, viewpoint, design.width, design.height)
   palette = stock.map(supply => supply.color.shade())
   turns = turns_of(patches)
@@ -82,6 +93,14 @@ fn requests_of(design: Design, stand: Stand, viewpoint: Point, stock: [Supply]) 
     wish: design.wish_at(patches[seat], palette),
     turn: turns[seat],
   })
+}
+
+spec fn is_wish_for(wish: Wish, design: Design, patch: Patch, stock: [Supply]) -> Bool {
+  wish.is_lettering == design.is_lettering_under(patch)
+    and wish.mismatches.size == stock.size
+    and every color, supply in stock {
+      wish.mismatches[color] == design.mismatch_under(patch, supply.color.shade())
+    }
 }
 
 // Gives neighbors very different turns, so that a shortage is spread thinly over a flat area and

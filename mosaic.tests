@@ -1,5 +1,7 @@
+import random
 import ./design { Pixel }
 import ./projection { Card }
+import ./reference
 
 const black = Rgb { red: 0, green: 0, blue: 0 }
 const white = Rgb { red: 255, green: 255, blue: 255 }
@@ -175,6 +177,44 @@ test "a stand that's in view gets a plan from exactly enough cards" (
   fill(edit plan, design_of(["rW", "Bo"]), Stand { ..wall(0, 0), seats }, viewpoint, stock)
   for color, count in counts {
     expect plan.cards.count(card => card == some(color)) == count
+  }
+}
+
+test "by the slow model, no seat goes without a better card that it had a right to" (
+  seed: Int,
+  inks: [Rgb; 3],
+  colors: [Rgb; 3],
+) {
+  var rng = random.new(seed)
+  (width, height) = (1 + rng.below(12), 1 + rng.below(12))
+  pixels = List.filled_by(width * height, _ => {
+    Pixel { color: inks[rng.below(3)], is_lettering: rng.below(3) > 0 }
+  })
+
+  design = Design { width, height, pixels, backdrop: inks[0] }
+  var stand = wall(4, 3), stock = colors.map(color => Supply { color, count: 0 })
+  for edit seat in stand.seats {
+    seat.position.y = 20.0 * rng.float()
+    seat.is_blocked = rng.below(6) == 0
+    stock[rng.below(3)].count += 1
+  }
+
+  var plan = Plan {}
+  fill(edit plan, design, stand, viewpoint, stock)
+  patches = projection.project(stand, viewpoint, width, height)
+  in_lettering = patches.map(patch => reference.is_in_lettering(design, patch))
+  for seat, patch in patches {
+    given = plan.cards[seat] else continue
+    scores = colors.map(color => reference.score(design, patch, color))
+    for color, score in scores {
+      // Rounding moves a score up by half a step at most, or down by one and a half.
+      if score > scores[given] - 2.0 { continue }
+
+      expect plan.cards.count(card => card == some(color)) == stock[color].count
+      for holder, card in plan.cards {
+        if in_lettering[seat] and card == some(color) { expect in_lettering[holder] }
+      }
+    }
   }
 }
 
