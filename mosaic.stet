@@ -61,6 +61,15 @@ export fn fill(edit plan: Plan, design: Design, stand: Stand, viewpoint: Point, 
   claim if fails { identical(plan, old plan) }
   claim (fails TooFewCards)
     == (stock.sum(supply => supply.count) < stand.seats.count(seat => not seat.is_blocked))
+  claim if fails TooFewCards(short) {
+    short.needed == stand.seats.count(seat => not seat.is_blocked)
+      and short.owned == stock.sum(supply => supply.count)
+  }
+
+  // **No other refusal.** With enough cards, it fails only for a view that `project` refuses.
+  claim if not (fails TooFewCards) {
+    fails == (projection.project(stand, viewpoint, design.width, design.height) fails)
+  }
 
   counts = stock.map(supply => Size(supply.count))
   needed = stand.seats.count(seat => not seat.is_blocked)

@@ -142,6 +142,26 @@ test "a refusal leaves the plan untouched" {
   expect plan == before
 }
 
+test "too few cards are reported before a bad view, and blocked seats aren't counted" {
+  var plan = Plan {}, stand = wall(2, 2)
+  stand.seats[0].is_blocked = true
+  middle = Point { x: 0.0, y: 0.0, z: 0.0 }
+  short = TooFewCards { needed: 3, owned: 2 }
+  expect fill(edit plan, design_of(["r"]), stand, middle, stock_of([2])) fails TooFewCards(found)
+    and found == short
+  expect "{short}" == "the stand needs 3 cards, and the club owns 2"
+}
+
+test "a new plan doesn't depend on the old one, even where seats tie" (cards: [Bool; 4]) {
+  var plan = Plan {
+    cards: cards.map(is_white => some(Size(Int(is_white)))),
+    bundles: Map.of_pairs([("0", [1, 1]), ("gone", [2])]),
+  }
+
+  fill(edit plan, design_of(["w"]), wall(2, 2), viewpoint, stock_of([2, 2]))
+  expect plan == plan_for(["w"], wall(2, 2), [2, 2])
+}
+
 test "any stand gets a plan or a refusal, and never a panic" (
   stand: Stand,
   eye: Point,
