@@ -57,15 +57,44 @@ export fn project(
   height: PixelCount,
 ) -> List<Patch> fails BadView {
   claim if succeeds { result.size == stand.seats.size }
-
-  if stand.seats.is_empty() { return [] }
+  claim never panics
+  claim terminates
 
   // Blocked seats count too, so that blocking one doesn't move the picture.
   offsets = stand.seats.map(seat => offset_of_card(seat, stand.card, viewpoint))
+  patches_of(offsets, stand.card, width, height)
+}
+
+// Blocking seats or renaming rows changes no patch, and doesn't decide whether a view is refused.
+pub proof fn only_positions_matter(
+  a: Stand,
+  b: Stand,
+  viewpoint: Point,
+  width: PixelCount,
+  height: PixelCount,
+) {
+  require identical(a.card, b.card), a.seats.size == b.seats.size
+  require every index, seat in a.seats { identical(seat.position, b.seats[index].position) }
+  claim (project(a, viewpoint, width, height) fails) == (project(b, viewpoint, width, height) fails)
+  claim if project(a, viewpoint, width, height) returns first
+      and project(b, viewpoint, width, height) returns second {
+    identical(first, second)
+  }
+}
+
+// Each offset is from the viewpoint to the middle of a card.
+fn patches_of(
+  offsets: [Vec3<F64>],
+  card: Card,
+  width: PixelCount,
+  height: PixelCount,
+) -> List<Patch> fails BadView {
+  if offsets.is_empty() { return [] }
+
   camera = Camera.facing(middle_of(offsets))
   var seen = List<Patch>()
   for index, offset in offsets {
-    seen.push(camera.see(offset, stand.card) else fail BadView.seat_out_of_view(index))
+    seen.push(camera.see(offset, card) else fail BadView.seat_out_of_view(index))
   }
 
   patches = fit(seen, F64(width), F64(height)) else fail BadView.out_of_scale
