@@ -94,6 +94,37 @@ test "a viewpoint that can't see the picture is refused" {
   expect project(around, origin, 1, 1) fails :seat_out_of_view(1)
 }
 
+test "a viewpoint that's nearly overhead is accepted, unless only rounding keeps it off" {
+  z = each(50.0, -50.0)
+  on_the_floor = stand_of([(0.1, 0.0, 0.0), (0.2, 0.0, 0.0), (-0.3, 0.0, 0.0)])
+  expect project(on_the_floor, Point { ..origin, z }, 1, 1) fails :no_direction
+
+  patches = project(on_the_floor, Point { x: 0.0, y: -0.001, z }, 1, 1)
+  expect patches[2].left < patches[0].left < patches[1].left
+}
+
+type Nearby = Int where -4 <= it <= 4
+
+// Whole numbers make the model exact. The viewpoint is among the seats, so many views are bad.
+test "a view is refused just when it has no direction, or a seat isn't in front" (
+  nearby: [(Nearby, Nearby, Nearby); 4],
+) {
+  places = nearby[..each(1..=4)]
+  stand = stand_of(places.map(((x, y, z)) => (F64(x), F64(y), F64(z))))
+  (east, north, up) = (places.sum(at => at.0), places.sum(at => at.1), places.sum(at => at.2))
+  depths = places.map(((x, y, z)) => x * east + y * north + z * up)
+  if east == 0 and north == 0 {
+    expect project(stand, origin, 3, 2) fails :no_direction
+  } else if depths.find_where(depth => depth <= 0) is some(first) {
+    // Rounding decides for a seat that's exactly beside the viewer.
+    if depths[first] < 0 {
+      expect project(stand, origin, 3, 2) fails :seat_out_of_view(index) and index == first
+    }
+  } else {
+    expect project(stand, origin, 3, 2) succeeds
+  }
+}
+
 test "numbers that overflow are refused" {
   expect project(stand_of([(0.0, 1e308, 0.0), (1.0, 1e308, 0.0)]), origin, 1, 1) fails :out_of_scale
 
@@ -224,6 +255,53 @@ test "on any stand, the picture is centered in the outline, and as large as fits
   expect_placed_by_the_rule(stand, viewpoint, width, height)
 }
 
+// A slow model of the view, by turning the stadium and not by a camera's axes. It returns how far
+// each card is to the right, down and ahead, for someone who faces the cards' mean position.
+fn as_seen(stand: Stand, eye: Point) -> List<(F64, F64, F64)> {
+  cards = stand.seats.map(seat => {
+    at = seat.position
+    (at.x - eye.x, at.y - eye.y, at.z + stand.card.lift - eye.z)
+  })
+
+  (east, north, up) = (cards.sum(at => at.0), cards.sum(at => at.1), cards.sum(at => at.2))
+  (heading, pitch) = (east.atan2(north), up.atan2(east.hypot(north)))
+  cards.map(((x, y, z)) => {
+    right = x * heading.cos() - y * heading.sin()
+    level = x * heading.sin() + y * heading.cos()
+    (right, level * pitch.sin() - z * pitch.cos(), level * pitch.cos() + z * pitch.sin())
+  })
+}
+
+test "from any side of any stand, the patches are what's seen, but for one scale and one shift" (
+  places: [(i8, i8, i8); 8],
+  count: SeatCount,
+  degrees: u8,
+  eye_height: i8,
+  lift: i8,
+  card_size: (Side, Side),
+) {
+  (width, height) = (F64(card_size.0) / 10.0, F64(card_size.1) / 10.0)
+  stand = Stand {
+    ..stand_of(places[..count].map(((x, y, z)) => (F64(x) / 4.0, F64(y) / 4.0, F64(z) / 4.0))),
+    card: Card { width, height, lift: F64(lift) / 16.0 },
+  }
+
+  (x, y, z) = facing(degrees, 0.0, F64(eye_height))
+  eye = Point { x, y, z }
+  (patches, seen) = (project(stand, eye, 30, 20), as_seen(stand, eye))
+
+  // The first card gives the scale and the shift, and the rest have to agree with it.
+  scale = (patches[0].right - patches[0].left) * seen[0].2 / width
+  expect scale > 0.0
+  shift_x = patches[0].left - scale * (seen[0].0 - width / 2.0) / seen[0].2
+  shift_y = patches[0].top - scale * (seen[0].1 - height / 2.0) / seen[0].2
+  for index, (right, down, ahead) in seen {
+    size = scale / ahead
+    (left, top) = (shift_x + size * (right - width / 2.0), shift_y + size * (down - height / 2.0))
+    expect is_at(patches[index], left, top, left + size * width, top + size * height)
+  }
+}
+
 // The cards touch, so rounding leaves many corners just apart, or just off one line.
 test "on any part of a grid, whichever way it faces, the picture is placed by the same rule" (
   has_seat: [Bool; 12],
@@ -302,4 +380,11 @@ test "cards that are too small to give the outline an area are refused" {
   diagonal = stand_of([(-1.0, 100.0, -1.0), (1.0, 100.0, 1.0)])
   specks = Stand { ..diagonal, card: Card { width: 1e-30, height: 1e-30, lift: 0.0 } }
   expect project(specks, origin, 1, 1) fails :out_of_scale
+}
+
+test "a card that would cover more pixels than a float can count is refused" {
+  (width, height) = each((1e300, 1.0), (1.0, 1e300))
+  stand = Stand { ..stand_of([(0.0, 100.0, 0.0)]), card: Card { width, height, lift: 0.0 } }
+  expect project(stand, origin, 100, 100) succeeds
+  expect project(stand, origin, 1_000_000_000, 1_000_000_000) fails :out_of_scale
 }
