@@ -102,6 +102,54 @@ test "a shortage is spread evenly over a flat area" {
   }
 }
 
+// Draws a red stand of 32 by 32 that's short of a quarter of its red. Its cards touch, and each row
+// is `tread` behind the one below.
+fn drawn_with_shortage(card: Card, tread: F64, eye: Point, is_lettering: Bool) -> List<Text> {
+  var stand = Stand { ..wall(32, 32), card }, plan = Plan {}
+  for edit seat in stand.seats {
+    at = seat.position
+    seat.position = Point { x: at.x * card.width, y: at.z * tread, z: at.z * card.height }
+  }
+
+  pixels = List.filled(100 * 100, Pixel { color: red, is_lettering })
+  design = Design { width: 100, height: 100, pixels, backdrop: red }
+  fill(edit plan, design, stand, eye, stock_of([0, 0, 768, 999]))
+  drawn(plan, 32)
+}
+
+test "a shortage never shows as a stripe, whatever the shape of the cards" {
+  (width, height, is_lettering) =
+    each((1.0, 1.0, false), (1.0, 1.0, true), (1.0, 0.3, false), (0.3, 1.0, false))
+  rows = drawn_with_shortage(Card { width, height, lift: 0.0 }, 0.0, viewpoint, is_lettering)
+
+  // Each row and each column has its share, which is 8, give or take half.
+  for line in 0..32 {
+    expect 4 <= rows[line].count("o") <= 12
+    expect 4 <= rows.count(row => row[line] == 'o') <= 12
+  }
+
+  // No three replacements are in a line, whether across, down or slanting.
+  for (across, down) in [(1, 0), (0, 1), (1, 1), (-1, 1)] {
+    for y in 0..32 {
+      for x in 0..32 {
+        expect [0, 1, 2].any(step => rows.get(y + step * down)?.get(x + step * across) != some('o'))
+      }
+    }
+  }
+}
+
+test "a shortage is spread over a raked stand that's seen from one side" {
+  card = Card { width: 0.5, height: 0.5, lift: 2.0 }
+  rows = drawn_with_shortage(card, 0.8, Point { x: each(-40.0, 40.0), y: -60.0, z: 10.0 }, false)
+
+  // Each block of 8 by 8 has its share, which is 16, give or take half.
+  for top in 0..=24 {
+    for left in 0..=24 {
+      expect 8 <= rows[top..top + 8].sum(row => row[left..left + 8].count("o")) <= 24
+    }
+  }
+}
+
 test "blocked seats get no cards and need none, and a row of them has an empty bundle" {
   var stand = wall(2, 2)
   for seat in 0..3 { stand.seats[seat].is_blocked = true }
