@@ -20,11 +20,5 @@ proof fn runs_add_up(runs: [Run], samples: [Pixel], card: Shade) {
       samples[..n].sum(sample => steps_between(sample.color.shade(), card))
         == n * steps_between(first.shade, card)
     }
-
-    sum_join(
-      samples[..first.size],
-      samples[first.size..],
-      sample => steps_between(sample.color.shade(), card),
-    )
   }
 }
