@@ -15,9 +15,8 @@ None.
 9. Blocking a seat never moves the picture.
 
 ## Other rules
-- A seat's patch is read at 5 by 5 points, and the seat is in the lettering if most of them are marked. So a stroke that's thinner than half a card may be lost.
-- A seat in the lettering is matched only to the marked points, and any other seat only to the unmarked ones.
-- A color's score at a seat is its mean distance from those points in Oklab, and lower is better. Every seat counts the same, however far away it is.
+- Since a seat's patch is read at just 5 by 5 points, a stroke that's thinner than half a card may be lost.
+- A color's score at a seat is a distance in Oklab, and lower is better. It's counted in whole steps, with 10,000 from black to white. Every seat counts the same, however far away it is.
 - If the lettering's own color runs out, it gets the nearest that's left, even if the background around it has that color too.
 - Apart from lettering, the artist can't mark one area as more important than another.
 - Blocked seats too have to be in front of the viewpoint, so leave out seats that aren't part of the mosaic.

@@ -51,15 +51,28 @@ For 120,000 seats and an 8-megapixel photograph, with no card to spare, it took 
 For every call of `fill` that returns:
 - Every usable seat gets exactly one card, and a blocked seat gets none.
 - No color is used more often than its stock allows.
-- If a color would suit a seat in the lettering better than the one it got, all the cards of that color are in the lettering already.
+- Each seat is read at the middles of 5 by 5 cells of the patch that `project` gives it. It's in the lettering exactly when 13 or more of those points are marked. A point outside the picture is the backdrop, and isn't marked.
+- A color's score at a seat is its mean distance from the marked points if the seat is in the lettering, and otherwise from the unmarked ones. Distances are in whole steps, and the mean is rounded down.
+- If a color would score better at a seat in the lettering than the one it got, all the cards of that color are in the lettering already.
 - No other plan within the stock has a better total score for the lettering, or the same and a better one for the background.
 - Each row has a bundle, which counts exactly its seats' cards.
-- It fails with `TooFewCards` exactly when there are fewer cards than usable seats. After any failure, the plan is as it was.
+- It fails with `TooFewCards` exactly when there are fewer cards than usable seats, and gives both numbers. With enough cards, it fails exactly when `project` refuses the view. After any failure, the plan is as it was.
+
+For every call of `project`:
+- Blocking seats or renaming rows changes no patch, and doesn't decide whether the view is refused.
+- It finishes without a panic, unless memory runs out, and gives one patch for each seat or a refusal.
+
+These proofs take two things as given: where each patch is, and where each color lies in Oklab. Both are only tested.
 
 ## What's only tested
-- The projection, and when a viewpoint is refused.
-- Where the picture goes: that it's centered in the outline, as large as fits inside it, and not moved by blocking seats. This is tried on generated stands, with a slow model of the outline.
-- Reading the picture: which seats are in the lettering, and the score that says how well a color suits a seat. The two rules above about lettering take those as given.
-- The even spread of a shortage.
-- That a call finishes, and doesn't panic. Indexes and arithmetic are checked as it runs, and a panic would reach Rust as an error.
+- The conversion of a color to Oklab, against published values and a second version of the formulas.
+- The projection, and when a viewpoint is refused. Generated stands are compared with a slow model of the view.
+- Where the picture goes: that it's centered in the outline, and as large as fits inside it. This is tried on generated stands, with a slow model of the outline.
+- The even spread of a shortage, on a few flat and raked stands.
+- That a new plan doesn't depend on the old one.
+- That `fill` finishes, and doesn't panic.
 - The Rust caller.
+
+## What's checked as it runs
+- Input from Rust: that positions are finite, sizes are over 0, and a design has all of its pixels.
+- The indexes and arithmetic in `fill` that aren't proved safe. A panic would reach Rust as an error.

@@ -1,5 +1,5 @@
 // A slow model of how the picture is read, for tests to compare with. It's written from the rules
-// in NOTES.md, and mustn't call the code that it checks.
+// in README.md and NOTES.md, and mustn't call the code that it checks.
 
 import ./design { Design, Pixel, Rgb }
 import ./projection { Patch }
