@@ -102,25 +102,40 @@ test "a shortage is spread evenly over a flat area" {
   }
 }
 
-// Draws a red stand of 32 by 32 that's short of a quarter of its red. Its cards touch, and each row
-// is `tread` behind the one below.
-fn drawn_with_shortage(card: Card, tread: F64, eye: Point, is_lettering: Bool) -> List<Text> {
-  var stand = Stand { ..wall(32, 32), card }, plan = Plan {}
+// A stand of 32 by 32 whose seats are `pitch` apart. Each row is `tread` behind the one below, and
+// `rise` above it.
+fn raked(card: Card, pitch: F64, tread: F64, rise: F64) -> Stand {
+  var stand = Stand { ..wall(32, 32), card }
   for edit seat in stand.seats {
     at = seat.position
-    seat.position = Point { x: at.x * card.width, y: at.z * tread, z: at.z * card.height }
+    seat.position = Point { x: at.x * pitch, y: at.z * tread, z: at.z * rise }
   }
 
+  stand
+}
+
+// Draws a red design on a stand of 32 by 32 that's short of a quarter of its red.
+fn drawn_with_shortage(stand: Stand, eye: Point, is_lettering: Bool = false) -> List<Text> {
   pixels = List.filled(100 * 100, Pixel { color: red, is_lettering })
   design = Design { width: 100, height: 100, pixels, backdrop: red }
+  var plan = Plan {}
   fill(edit plan, design, stand, eye, stock_of([0, 0, 768, 999]))
   drawn(plan, 32)
+}
+
+// Counts the replacements in every block of 8 by 8. A block's share is 16.
+fn replaced_in_blocks(rows: [Text]) -> List<Int> {
+  List.filled_by(25 * 25, block => {
+    (top, left) = (block / 25, block % 25)
+    rows[top..top + 8].sum(row => row[left..left + 8].count("o"))
+  })
 }
 
 test "a shortage never shows as a stripe, whatever the shape of the cards" {
   (width, height, is_lettering) =
     each((1.0, 1.0, false), (1.0, 1.0, true), (1.0, 0.3, false), (0.3, 1.0, false))
-  rows = drawn_with_shortage(Card { width, height, lift: 0.0 }, 0.0, viewpoint, is_lettering)
+  stand = raked(Card { width, height, lift: 0.0 }, width, 0.0, height)
+  rows = drawn_with_shortage(stand, viewpoint, is_lettering)
 
   // Each row and each column has its share, which is 8, give or take half.
   for line in 0..32 {
@@ -139,15 +154,17 @@ test "a shortage never shows as a stripe, whatever the shape of the cards" {
 }
 
 test "a shortage is spread over a raked stand that's seen from one side" {
-  card = Card { width: 0.5, height: 0.5, lift: 2.0 }
-  rows = drawn_with_shortage(card, 0.8, Point { x: each(-40.0, 40.0), y: -60.0, z: 10.0 }, false)
+  stand = raked(Card { width: 0.5, height: 0.5, lift: 2.0 }, 0.5, 0.8, 0.5)
+  rows = drawn_with_shortage(stand, Point { x: each(-40.0, 40.0), y: -60.0, z: 10.0 })
+  for count in replaced_in_blocks(rows) { expect 8 <= count <= 24 }
+}
 
-  // Each block of 8 by 8 has its share, which is 16, give or take half.
-  for top in 0..=24 {
-    for left in 0..=24 {
-      expect 8 <= rows[top..top + 8].sum(row => row[left..left + 8].count("o")) <= 24
-    }
-  }
+test "a shortage is spread evenly when the cards are smaller than the gaps between seats" {
+  // These are sheets of A3 and A5.
+  (width, height) = each((0.297, 0.42), (0.148, 0.21))
+  stand = raked(Card { width, height, lift: 2.0 }, 0.6, 0.8, 0.35)
+  rows = drawn_with_shortage(stand, Point { x: 0.0, y: -110.0, z: 0.0 })
+  for count in replaced_in_blocks(rows) { expect 8 <= count <= 24 }
 }
 
 test "blocked seats get no cards and need none, and a row of them has an empty bundle" {
