@@ -167,6 +167,40 @@ test "a shortage is spread evenly when the cards are smaller than the gaps betwe
   for count in replaced_in_blocks(rows) { expect 8 <= count <= 24 }
 }
 
+// Lengths are in centimeters.
+type CardSide = Int where 10 <= it <= 70
+type Pitch = Int where 40 <= it <= 80
+type Tread = Int where 0 <= it <= 100
+type Rise = Int where 25 <= it <= 70
+
+test "on any stand, with any cards, a shortage is spread more evenly than by chance" (
+  card_size: (CardSide, CardSide),
+  pitch: Pitch,
+  tread: Tread,
+  rise: Rise,
+  eye: (i8, u8),
+  seed: Int,
+) {
+  card = Card { width: F64(card_size.0) / 100.0, height: F64(card_size.1) / 100.0, lift: 2.0 }
+  var stand = raked(card, F64(pitch) / 100.0, F64(tread) / 100.0, F64(rise) / 100.0)
+
+  // The rows may be curved, and the seats may be surveyed to the nearest few centimeters.
+  var rng = random.new(seed)
+  (curve, error) = each((0.0, 0.0), (0.01, 0.03))
+  for edit seat in stand.seats {
+    at = seat.position
+    seat.position.y = at.y - curve * at.x * at.x
+    seat.position.z = at.z + error * rng.float()
+  }
+
+  at = Point { x: F64(eye.0) / 2.0, y: -100.0, z: F64(eye.1) / 8.0 }
+  counts = replaced_in_blocks(drawn_with_shortage(stand, at))
+
+  // No block is bare or has over twice its share. By chance, the variance would be 64 * 1/4 * 3/4.
+  for count in counts { expect 1 <= count <= 32 }
+  expect counts.sum(count => (count - 16) * (count - 16)) < 12 * counts.size
+}
+
 test "blocked seats get no cards and need none, and a row of them has an empty bundle" {
   var stand = wall(2, 2)
   for seat in 0..3 { stand.seats[seat].is_blocked = true }
