@@ -68,7 +68,7 @@ These proofs take two things as given: where each patch is, and where each color
 - The conversion of a color to Oklab, against published values and a second version of the formulas.
 - The projection, and when a viewpoint is refused. Generated stands are compared with a slow model of the view.
 - Where the picture goes: that it's centered in the outline, and as large as fits inside it. This is tried on generated stands, with a slow model of the outline.
-- The even spread of a shortage, on a few flat and raked stands.
+- The even spread of a shortage, on generated stands with cards of many sizes.
 - That a new plan doesn't depend on the old one.
 - That `fill` finishes, and doesn't panic.
 - The Rust caller.

@@ -167,6 +167,12 @@ test "a shortage is spread evenly when the cards are smaller than the gaps betwe
   for count in replaced_in_blocks(rows) { expect 8 <= count <= 24 }
 }
 
+test "a shortage is spread evenly when low cards are seen from high up at one side" {
+  stand = raked(Card { width: 0.7, height: 0.1, lift: 2.0 }, 0.61, 0.78, 0.47)
+  rows = drawn_with_shortage(stand, Point { x: -52.0, y: -100.0, z: 25.125 })
+  for count in replaced_in_blocks(rows) { expect 8 <= count <= 24 }
+}
+
 // Lengths are in centimeters.
 type CardSide = Int where 10 <= it <= 70
 type Pitch = Int where 40 <= it <= 80
@@ -195,9 +201,9 @@ test "on any stand, with any cards, a shortage is spread more evenly than by cha
 
   at = Point { x: F64(eye.0) / 2.0, y: -100.0, z: F64(eye.1) / 8.0 }
   counts = replaced_in_blocks(drawn_with_shortage(stand, at))
+  for count in counts { expect 8 <= count <= 24 }
 
-  // No block is bare or has over twice its share. By chance, the variance would be 64 * 1/4 * 3/4.
-  for count in counts { expect 1 <= count <= 32 }
+  // By chance, the variance would be 64 * 1/4 * 3/4.
   expect counts.sum(count => (count - 16) * (count - 16)) < 12 * counts.size
 }
 

@@ -148,10 +148,8 @@ fn Camera.see(self, offset: Vec3<F64>, card: Card) -> Patch? {
 fn fit(seen: [Patch], width: F64, height: F64) -> List<Patch>? {
   require not seen.is_empty()
 
-  var bounds = seen[0]
-  for patch in seen { bounds = bounds.joined(patch) }
-
   // The outline is found in fractions of the bounds, so that its area can't overflow.
+  bounds = bounds_of(seen)
   size = vec2(bounds.right - bounds.left, bounds.bottom - bounds.top)
   center = vec2(bounds.left + bounds.right, bounds.top + bounds.bottom).scale(0.5)
   corners = seen.flat_map(patch => patch.corners())
@@ -170,14 +168,23 @@ fn fit(seen: [Patch], width: F64, height: F64) -> List<Patch>? {
 }
 
 // Moves a fraction onto the edge of the bounds if only rounding keeps it off. A stand that looks
-// like a rectangle then has exactly that outline. Its cards often fall right between two pixels, or
-// two cells of the dither, where the last digit would decide their colors.
+// like a rectangle then has exactly that outline. Its cards often fall right between two pixels,
+// where the last digit would decide their colors.
 fn snapped(fraction: F64) -> F64 {
   if fraction.abs() > 0.5 - 1e-9 { F64.copysign(0.5, fraction) } else { fraction }
 }
 
 fn Patch.corners(self) -> List<Spot> {
   [vec2(@left, @top), vec2(@right, @top), vec2(@left, @bottom), vec2(@right, @bottom)]
+}
+
+// Returns the smallest rectangle that holds all of the patches.
+pub fn bounds_of(patches: [Patch]) -> Patch {
+  require not patches.is_empty()
+
+  var bounds = patches[0]
+  for patch in patches { bounds = bounds.joined(patch) }
+  bounds
 }
 
 fn Patch.joined(self, other: Patch) -> Patch {
