@@ -76,6 +76,32 @@ test "a scarce color goes where the next best would look worst" {
   expect drawn(plan_for(["rrbb"], wall(4, 1), [2, 0, 0, 2]), 4) == ["oobb"]
 }
 
+fn gray(level: u8) -> Rgb { Rgb { red: level, green: level, blue: level } }
+
+// Returns the card that each seat gets, in a line of seats that each cover one of `inks`.
+fn cards_for(inks: [Rgb], stock: [Supply], is_lettering: Bool) -> List<Rgb> {
+  pixels = inks.map(color => Pixel { color, is_lettering })
+  design = Design { width: inks.size, height: 1, pixels, backdrop: black }
+  var plan = Plan {}
+  fill(edit plan, design, wall(inks.size, 1), viewpoint, stock)
+  plan.cards.map(card => stock[card else panic("no seat is blocked")].color)
+}
+
+test "the only gray card goes to a black seat and not a gray one, if the other gets white" {
+  stock = [Supply { color: gray(128), count: 1 }, Supply { color: white, count: 1 }]
+  expect cards_for([black, gray(100)], stock, each(false, true)) == [gray(128), white]
+}
+
+test "a smooth fade doesn't get stripes when its dark cards run out" {
+  fade = List.filled_by(24, step => gray(u8(5 * step)))
+  stock = [(black, 4), (gray(128), 12), (white, 99)].map(((color, count)) => {
+    Supply { color, count: u32(count) }
+  })
+
+  expect cards_for(fade, stock, false)
+    == List.filled(4, black) + List.filled(12, gray(128)) + List.filled(8, white)
+}
+
 test "a darker card of the right hue beats one that's just as light and of the wrong hue" {
   // In Oklab, the first two differ only from red to green, and the last two from blue to yellow.
   rose = Rgb { red: 210, green: 132, blue: 156 }
