@@ -102,6 +102,39 @@ test "a smooth fade doesn't get stripes when its dark cards run out" {
     == List.filled(4, black) + List.filled(12, gray(128)) + List.filled(8, white)
 }
 
+// Says which of red, green and blue are lit. All three make gray.
+type Hue = [Bool; 3]
+
+fn tone_of(hue: Hue, level: u8) -> Rgb {
+  channels = hue.map(is_lit => if is_lit { level } else { 0 })
+  Rgb { red: channels[0], green: channels[1], blue: channels[2] }
+}
+
+// The eye can just notice about 0.02.
+fn is_plainly_darker(a: Rgb, b: Rgb) -> Bool { reference.oklab(a).0 + 0.03 < reference.oklab(b).0 }
+
+test "in tones of one hue, a plainly darker seat never gets a plainly lighter card" (
+  hue: Hue,
+  ink_levels: [u8; 12],
+  card_levels: [u8; 4],
+  cards: [u8; 12],
+  is_lettering: Bool,
+) {
+  var stock = card_levels.map(level => Supply { color: tone_of(hue, level), count: 0 })
+  for card in cards { stock[card % 4].count += 1 }
+  stock[0].count += each(0, 12)
+
+  inks = ink_levels.map(level => tone_of(hue, level))
+  given = cards_for(inks, stock, is_lettering)
+  for seat, ink in inks {
+    for other, other_ink in inks {
+      if is_plainly_darker(ink, other_ink) {
+        expect not is_plainly_darker(given[other], given[seat])
+      }
+    }
+  }
+}
+
 test "a darker card of the right hue beats one that's just as light and of the wrong hue" {
   // In Oklab, the first two differ only from red to green, and the last two from blue to yellow.
   rose = Rgb { red: 210, green: 132, blue: 156 }
