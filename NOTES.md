@@ -17,6 +17,7 @@ None.
 ## Other rules
 - Since a seat's patch is read at just 5 by 5 points, a stroke that's thinner than half a card may be lost.
 - A color's score at a seat is a distance in Oklab, and lower is better. It's counted in whole steps, with 10,000 from black to white. Every seat counts the same, however far away it is.
+- A large score counts for a little more than two halves of it. So a shortage in a fade moves each tone along to the next, and a seat may give up its own color to one that would look worse without it.
 - If the lettering's own color runs out, it gets the nearest that's left, even if the background around it has that color too.
 - Apart from lettering, the artist can't mark one area as more important than another.
 - Blocked seats too have to be in front of the viewpoint, so leave out seats that aren't part of the mosaic.

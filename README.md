@@ -45,7 +45,7 @@ fn main() -> Result<(), Box<dyn std::error::Error>> {
 - `fill` fails with `TooFewCards`, or with `BadView` if the viewpoint can't face all of the seats at once. Malformed input, such as a position that isn't finite, is rejected as a `CallError`.
 - `project` returns the rectangle of the picture that each seat covers, for drawing a preview.
 
-For 120,000 seats and an 8-megapixel photograph, with no card to spare, it took 0.5 s with 8 colors, and 2 s and 250 MB with 32. With 120 colors it took 13 s and 1.2 GB.
+For 120,000 seats and an 8-megapixel photograph, with no card to spare, it took 0.5 s with 8 colors, and 2 s and 250 MB with 32. With 120 colors it took 15 s and 1.1 GB. A stock that has dozens of tones of one hue takes a few times as long.
 
 ## What's proved
 For every call of `fill` that returns:
@@ -54,7 +54,7 @@ For every call of `fill` that returns:
 - Each seat is read at the middles of 5 by 5 cells of the patch that `project` gives it. It's in the lettering exactly when 13 or more of those points are marked. A point outside the picture is the backdrop, and isn't marked.
 - A color's score at a seat is its mean distance from the marked points if the seat is in the lettering, and otherwise from the unmarked ones. Distances are in whole steps, and the mean is rounded down.
 - If a color would score better at a seat in the lettering than the one it got, all the cards of that color are in the lettering already.
-- No other plan within the stock has a better total score for the lettering, or the same and a better one for the background.
+- No other plan within the stock has a lower total penalty for the lettering, or the same and a lower one for the background. A seat's penalty is its score plus 1/40,000 of that score's square, rounded down to a quarter of a step.
 - Each row has a bundle, which counts exactly its seats' cards.
 - It fails with `TooFewCards` exactly when there are fewer cards than usable seats, and gives both numbers. With enough cards, it fails exactly when `project` refuses the view. After any failure, the plan is as it was.
 
@@ -68,6 +68,7 @@ These proofs take two things as given: where each patch is, and where each color
 - The conversion of a color to Oklab, against published values and a second version of the formulas.
 - The projection, and when a viewpoint is refused. Generated stands are compared with a slow model of the view.
 - Where the picture goes: that it's centered in the outline, and as large as fits inside it. This is tried on generated stands, with a slow model of the outline.
+- That in tones of one hue, a shortage never gives a plainly darker seat a plainly lighter card, except to favor the lettering.
 - The even spread of a shortage, on generated stands with cards of many sizes.
 - That a new plan doesn't depend on the old one.
 - That `fill` finishes, and doesn't panic.

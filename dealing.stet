@@ -21,6 +21,9 @@ pub fn deal(requests: [Request], stock: [Size]) -> List<Size?> {
   costs = costs_of(requests, queue)
   colors = sharing.share(costs, stock)
 
+  // A better color always has a smaller penalty, so the cheapest color is still the nearest.
+  prove every a: u16, b: u16 { (a < b) == (penalty_for(a) < penalty_for(b)) }
+
   // Were it otherwise, the two seats would lower the total cost by swapping.
   prove every place, seat in queue {
     every other, holder in queue {
@@ -85,26 +88,29 @@ pub spec fn is_best(requests: [Request], stock: [Size], cards: [Size?]) -> Bool 
 
 // The lettering matches better than in `other`, or just as well and the background is no worse.
 spec fn is_as_good(requests: [Request], cards: [Size?], other: [Size?]) -> Bool {
-  gain = total_mismatch(requests, other, true) - total_mismatch(requests, cards, true)
+  gain = total_penalty(requests, other, true) - total_penalty(requests, cards, true)
   gain > 0
     or (gain == 0
-      and total_mismatch(requests, cards, false) <= total_mismatch(requests, other, false))
+      and total_penalty(requests, cards, false) <= total_penalty(requests, other, false))
 }
 
 // The total over either the lettering or the background.
-spec fn total_mismatch(requests: [Request], cards: [Size?], is_lettering: Bool) -> Int {
-  range_list(0, requests.size).sum(seat => mismatch_at(requests, cards, seat, is_lettering))
+spec fn total_penalty(requests: [Request], cards: [Size?], is_lettering: Bool) -> Int {
+  range_list(0, requests.size).sum(seat => penalty_at(requests, cards, seat, is_lettering))
 }
 
-spec fn mismatch_at(requests: [Request], cards: [Size?], seat: Int, is_lettering: Bool) -> Int {
+spec fn penalty_at(requests: [Request], cards: [Size?], seat: Int, is_lettering: Bool) -> Int {
   request = requests.get(seat) else return 0
   some(some(color)) = cards.get(seat) else return 0
   if request.wish.is_lettering == is_lettering {
-    request.wish.mismatches.get(color) else 0
+    penalty_for(request.wish.mismatches.get(color) else 0)
   } else {
     0
   }
 }
+
+// This has its own numbers, so that a slip in `penalty` can't change the rule too.
+spec fn penalty_for(mismatch: Int) -> Int { 4 * mismatch + mismatch * mismatch / 10_000 }
 
 // If a color would suit a seat in the lettering better than the one that it got, then every card of
 // that color is in use, and in the lettering.
@@ -136,6 +142,17 @@ fn queue_of(requests: [Request]) -> List<Size> {
   queue
 }
 
+// What a mismatch counts for in a plan's total, in quarters of a step. The square makes a large
+// mismatch count for a little more than two halves. Without it, all the seats that are darker than
+// two gray cards would gain the same from the darker card, and rounding would decide who gets it.
+// With it, rounding can only decide between seats, or cards, that the eye can barely tell apart.
+fn penalty(mismatch: u16) -> Cost {
+  claim result == penalty_for(mismatch)
+
+  steps = Int(mismatch)
+  4 * steps + steps * steps / 10_000
+}
+
 // The smallest loss in the lettering costs more than the worst possible background. So the
 // lettering comes out as if it had the stock to itself, and only its ties are settled to suit the
 // background.
@@ -145,8 +162,8 @@ fn costs_of(requests: [Request], queue: [Size]) -> List<List<Cost>> {
   var costs = List<List<Cost>>()
   for seat in queue {
     wish = requests[seat].wish
-    weight = if wish.is_lettering { queue.size << 16 } else { 1 }
-    costs.push(wish.mismatches.map(mismatch => weight * Int(mismatch)))
+    weight = if wish.is_lettering { queue.size << 20 } else { 1 }
+    costs.push(wish.mismatches.map(mismatch => weight * penalty(mismatch)))
   }
 
   costs
@@ -158,7 +175,11 @@ spec fn are_costs_of(costs: [List<Cost>], requests: [Request], queue: [Size]) ->
       and costs[place].size == requests[seat].wish.mismatches.size
       and every color, mismatch in requests[seat].wish.mismatches {
         costs[place][color]
-          == if requests[seat].wish.is_lettering { (queue.size << 16) * mismatch } else { mismatch }
+          == if requests[seat].wish.is_lettering {
+            (queue.size << 20) * penalty_for(mismatch)
+          } else {
+            penalty_for(mismatch)
+          }
       }
   }
 }

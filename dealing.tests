@@ -22,6 +22,12 @@ test "lettering that's as happy with either color leaves the one that the backgr
   expect deal([lettering([5, 5]), background([0, 9])], [1, 1]) == [some(1), some(0)]
 }
 
+test "of two seats that would lose the same, the one that would look worse keeps the color" {
+  // The second seat's loss is a step smaller, as rounding could make it.
+  requests = [background([0, 3_000]), background([300, 3_299])]
+  expect deal(requests, [1, 1]) == [some(1), some(0)]
+}
+
 test "a blocked seat gets no card, even in the lettering" {
   blocked = Request { ..lettering([0, 9]), is_usable: false }
   expect deal([blocked, background([0, 9])], [1, 0]) == [none, some(0)]
@@ -32,13 +38,14 @@ test "between equal claims, the lower turn wins" {
   expect deal(requests, [1, 2]) == [some(1), some(0), some(1)]
 }
 
-// The total mismatch of the lettering, and then of the background.
+// The total penalty of the lettering, and then of the background.
 fn score(requests: [Request], cards: [Size?]) -> (Int, Int) {
   var letters = 0, rest = 0
   for seat, request in requests {
     color = cards[seat] else continue
-    mismatch = request.wish.mismatches[color]
-    if request.wish.is_lettering { letters += mismatch } else { rest += mismatch }
+    mismatch = Int(request.wish.mismatches[color])
+    quarters = mismatch * (40_000 + mismatch) / 10_000
+    if request.wish.is_lettering { letters += quarters } else { rest += quarters }
   }
 
   (letters, rest)

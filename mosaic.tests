@@ -92,6 +92,19 @@ test "the only gray card goes to a black seat and not a gray one, if the other g
   expect cards_for([black, gray(100)], stock, each(false, true)) == [gray(128), white]
 }
 
+test "the only blue card goes to a navy seat and not a blue one, if the other gets white" {
+  (navy, blue) = (Rgb { red: 0, green: 0, blue: 80 }, Rgb { red: 40, green: 80, blue: 220 })
+  stock = [Supply { color: blue, count: 1 }, Supply { color: white, count: 1 }]
+  expect cards_for([navy, blue], stock, false) == [blue, white]
+}
+
+test "a seat keeps its own color, if giving it up would leave two seats plainly wrong" {
+  // Black would look worse for white than for yellow, but only a little.
+  yellow = Rgb { red: 255, green: 215, blue: 0 }
+  stock = [Supply { color: yellow, count: 1 }, Supply { color: black, count: 1 }]
+  expect cards_for([white, yellow], stock, false) == [black, yellow]
+}
+
 test "a smooth fade doesn't get stripes when its dark cards run out" {
   fade = List.filled_by(24, step => gray(u8(5 * step)))
   stock = [(black, 4), (gray(128), 12), (white, 99)].map(((color, count)) => {

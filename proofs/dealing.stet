@@ -59,11 +59,11 @@ proof fn totals_agree(
   is_lettering: Bool,
 ) {
   require is_queue_for(queue, requests), is_allowed(requests, stock, cards)
-  claim total_mismatch(requests, cards, is_lettering)
-    == queue.sum(seat => mismatch_at(requests, cards, seat, is_lettering))
-  claim 0 <= total_mismatch(requests, cards, is_lettering) <= 65_535 * queue.size
+  claim total_penalty(requests, cards, is_lettering)
+    == queue.sum(seat => penalty_at(requests, cards, seat, is_lettering))
+  claim 0 <= total_penalty(requests, cards, is_lettering) <= 1_000_000 * queue.size
 
-  sum_over_queue(queue, cards.size, seat => mismatch_at(requests, cards, seat, is_lettering))
+  sum_over_queue(queue, cards.size, seat => penalty_at(requests, cards, seat, is_lettering))
 }
 
 proof fn cost_is_weighted(
@@ -79,8 +79,8 @@ proof fn cost_is_weighted(
   }
 
   claim sharing.total_cost(costs, in_queue(cards, queue)[..n])
-    == (queue.size << 16) * queue[..n].sum(seat => mismatch_at(requests, cards, seat, true))
-      + queue[..n].sum(seat => mismatch_at(requests, cards, seat, false))
+    == (queue.size << 20) * queue[..n].sum(seat => penalty_at(requests, cards, seat, true))
+      + queue[..n].sum(seat => penalty_at(requests, cards, seat, false))
 
   if n > 0 { cost_is_weighted(requests, queue, costs, cards, n - 1) }
 }
@@ -99,10 +99,10 @@ proof fn as_queue(
   require every request in requests { request.wish.mismatches.size == stock.size }
   claim sharing.fits(in_queue(cards, queue), queue.size, stock)
   claim sharing.total_cost(costs, in_queue(cards, queue))
-    == (queue.size << 16) * total_mismatch(requests, cards, true)
-      + total_mismatch(requests, cards, false)
+    == (queue.size << 20) * total_penalty(requests, cards, true)
+      + total_penalty(requests, cards, false)
   claim every is_lettering: Bool {
-    0 <= total_mismatch(requests, cards, is_lettering) <= 65_535 * queue.size
+    0 <= total_penalty(requests, cards, is_lettering) <= 1_000_000 * queue.size
   }
 
   prove every color in 0..stock.size {
