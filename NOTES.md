@@ -1,7 +1,9 @@
 # Notes
 
 ## Open questions
-None.
+- **Should lettering stay readable when its color runs out?** Today it gets the nearest color that's left, even if the background around it has that color too. White letters on yellow, with no white cards, turn yellow and vanish with no warning, while black cards stay in the box. The alternatives are to pick a color that stands out, or to refuse the plan.
+- **Should a thin stroke of lettering always be shown?** Today a seat is in the lettering only if most of its card is. So a stroke that's 0.4 of a card wide is always lost, and one that's 0.8 wide is lost when it falls evenly on two seats. The alternative is to count a seat that a stroke only crosses, which makes letters bolder.
+- **Should a card that can't be seen get a scarce color?** Today cards are taken not to hide each other. So seats under an overhanging tier get scarce colors like any others, unless the club blocks them. The alternative is to serve them last.
 
 ## Rules that must always hold
 1. Every usable seat gets exactly one card, and a blocked seat gets none.
@@ -15,13 +17,12 @@ None.
 9. Blocking a seat never moves the picture.
 
 ## Other rules
-- Since a seat's patch is read at just 5 by 5 points, a stroke that's thinner than half a card may be lost.
+- A stroke that's thinner than the distance from one seat to the next may be lost.
 - A color's score at a seat is a distance in Oklab, and lower is better. It's counted in whole steps, with 10,000 from black to white. Every seat counts the same, however far away it is.
-- A large score counts for a little more than two halves of it. So a shortage in a fade moves each tone along to the next, and a seat may give up its own color to one that would look worse without it.
-- If the lettering's own color runs out, it gets the nearest that's left, even if the background around it has that color too.
-- Apart from lettering, the artist can't mark one area as more important than another.
+- A shortage in a fade moves each tone along to the next, so a seat may give up its own color to one that would look worse without it. It keeps its color if the swap would leave the two much further from the design in all.
+- Apart from lettering, the artist can't mark one area as more important than another. The backdrop has the same claim on a scarce color as the picture's background.
 - Blocked seats too have to be in front of the viewpoint, so leave out seats that aren't part of the mosaic.
-- The viewer faces the mean position of the cards, with a level horizon. Cards are taken to face the viewer, and not to hide each other.
+- The viewer faces the mean position of the cards, with a level horizon. Cards are taken to face the viewer.
 - Seats with the same `row` text share a bundle. A row whose seats are all blocked has a bundle of zeros.
 - If there are too few cards and the viewpoint is bad as well, the failure is `TooFewCards`.
 - A new plan doesn't depend on the old one, and the same input always gives the same plan.

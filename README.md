@@ -42,7 +42,7 @@ fn main() -> Result<(), Box<dyn std::error::Error>> {
 - The stand's outline is the shape of a rubber band around all the whole cards, as seen from the viewpoint. Blocked seats count, so blocking one never moves the picture.
 - The picture's middle is at the center of the outline's area, where that shape would balance. The picture is upright, in proportion, and as large as it can be with all four corners inside the outline or on it. Seats outside it show the `backdrop`. To move or shrink it, add margins to the artwork.
 - Whatever falls on a gap inside the outline is lost, such as on a stairway, a blocked seat or a hollow in the stand's edge. The picture isn't moved to avoid gaps, so look at the preview.
-- `fill` fails with `TooFewCards`, or with `BadView` if the viewpoint can't face all of the seats at once. Malformed input, such as a position that isn't finite, is rejected as a `CallError`.
+- `fill` fails with `TooFewCards`, or with `BadView` if some seat isn't in front of a viewer who faces the middle of the stand. Malformed input, such as a position that isn't finite, is rejected as a `CallError`.
 - `project` returns the rectangle of the picture that each seat covers, for drawing a preview.
 
 For 120,000 seats and an 8-megapixel photograph, with no card to spare, it took 0.5 s with 8 colors, and 2 s and 250 MB with 32. With 120 colors it took 15 s and 1.1 GB. A stock that has dozens of tones of one hue takes a few times as long.
@@ -62,7 +62,7 @@ For every call of `project`:
 - Blocking seats or renaming rows changes no patch, and doesn't decide whether the view is refused.
 - It finishes without a panic, unless memory runs out, and gives one patch for each seat or a refusal.
 
-These proofs take two things as given: where each patch is, and where each color lies in Oklab. Both are only tested.
+These proofs take two things as given: where each patch is, and where each color lies in Oklab. Both are only tested. They don't say that the lettering can be read: thin strokes may be lost, and a replacement color may match the background.
 
 ## What's only tested
 - The conversion of a color to Oklab, against published values and a second version of the formulas.
