@@ -12,6 +12,11 @@ pub data Plan {
   cards: List<Size?> = [],
   // For each row, how many cards of each color to put in its bundle.
   bundles: Map<Text, List<Size>> = Map(),
+  // How many usable seats are in the lettering.
+  lettering_count: Size = 0,
+  // The seats in the lettering that don't stand out, as indexes into the stand's seats, in rising
+  // order. Each one's card is too like that of the nearest usable seat outside the lettering.
+  unreadable: List<Size> = [],
 }
 
 pub data TooFewCards { needed: Size, owned: Size }

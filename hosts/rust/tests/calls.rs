@@ -139,7 +139,7 @@ fn malformed_input_is_rejected_and_leaves_the_plan_untouched() {
 #[test]
 fn the_packing_list_has_a_line_for_each_row_and_a_total() {
     let bundles = BTreeMap::from([("A01".into(), vec![3, 0]), ("A02".into(), vec![1, 12])]);
-    let list = packing_list(&Plan { cards: vec![], bundles }, &COLOR_NAMES[..2]);
+    let list = packing_list(&Plan { bundles, ..Plan::with_defaults() }, &COLOR_NAMES[..2]);
     let expected = [
         "row        black   white",
         "A01            3       0",
