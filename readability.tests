@@ -1,8 +1,10 @@
 // What a plan says about lettering that doesn't stand out.
 
+import random
 import ./design { Design, Pixel, Rgb }
 import ./mosaic { Plan, Supply, TooFewCards, fill }
 import ./projection { BadView, Card, Point, Seat, Stand }
+import ./reference
 
 const white = Rgb { red: 255, green: 255, blue: 255 }
 const yellow = Rgb { red: 255, green: 215, blue: 0 }
@@ -159,4 +161,76 @@ test "nothing is unreadable if all of the seats are in the lettering, or none ar
 
   plain = plan_for("yyy", no_white)
   expect plain.lettering_count == 0 and plain.unreadable == []
+}
+
+test "the nearest ground is found even if it's too many pixels away to square" {
+  // The picture is as small as a card, so it covers only the seat at 0.
+  seats = [-6.0, 3.0, 0.0, -2.0, -1.0, 6.0].map(x => seat_at(x, 0.0))
+  stand = Stand { seats, card: Card { width: 1e-200, height: 1e-200, lift: 0.0 } }
+  for yellows in 1..=6 {
+    var plan = Plan {}
+    stock = stock_of([0, u32(yellows), u32(6 - yellows)])
+    fill(edit plan, design_of(["Y"]), stand, Point { x: 0.0, y: 0.0, z: 0.0 }, stock)
+    expect plan.lettering_count == 1
+    expect plan.unreadable.has(2) == (plan.cards[2] == plan.cards[4])
+  }
+}
+
+// On a grid, many seats are equally near, and some are in the same place.
+fn random_stand(edit rng: random.Rng, is_grid: Bool) -> Stand {
+  seats = List.filled_by(1 + rng.below(100), _ => {
+    (x, y, z) = if is_grid {
+      (F64(rng.below(9) - 4), 100.0, F64(rng.below(9) - 4))
+    } else {
+      (20.0 * rng.float(), 80.0 + 40.0 * rng.float(), 10.0 * rng.float())
+    }
+
+    Seat { row: "{z}", position: Point { x, y, z }, is_blocked: rng.below(6) == 0 }
+  })
+
+  Stand { seats, card: Card { width: 0.2 + rng.float(), height: 0.2 + rng.float(), lift: 0.0 } }
+}
+
+test "by the slow model, a plan lists every unreadable seat and no other" (
+  seed: Int,
+  colors: [Rgb; 2],
+  level: u8,
+) {
+  var rng = random.new(seed)
+  stand = random_stand(edit rng, each(false, true))
+
+  // The two grays are about 1,000 steps apart.
+  inks = [colors[0], colors[1], gray(level / 2), gray(level / 2 + u8(22 + rng.below(12)))]
+  (width, height, share) = (1 + rng.below(6), 1 + rng.below(6), rng.float())
+  pixels = List.filled_by(width * height, _ => {
+    Pixel { color: inks[rng.below(4)], is_lettering: rng.float() < share }
+  })
+
+  design = Design { width, height, pixels, backdrop: inks[0] }
+  var stock = inks.map(color => Supply { color, count: 0 })
+  for _ in stand.seats { stock[rng.below(4)].count += 1 }
+
+  var plan = Plan { lettering_count: 1, unreadable: [0] }
+  eye = Point { x: 0.0, y: 0.0, z: 0.0 }
+  fill(edit plan, design, stand, eye, stock)
+
+  patches = projection.project(stand, eye, width, height)
+  usable = List<Size>
+    .filled_by(patches.size, seat => seat)
+    .filter(seat => not stand.seats[seat].is_blocked)
+  lettering = usable.filter(seat => reference.is_in_lettering(design, patches[seat]))
+  ground = usable.filter(seat => not lettering.has(seat))
+  expect plan.lettering_count == lettering.size
+  expect plan.unreadable == lettering.filter(seat => plan.unreadable.has(seat))
+  if ground.is_empty() {
+    expect plan.unreadable == []
+    return
+  }
+
+  shown = plan.cards.map(card => if card is some(color) { inks[color] } else { black })
+  for seat in lettering {
+    expect reference.nearest_seats(patches, seat, ground).any(other => {
+      plan.unreadable.has(seat) == (reference.distance(shown[seat], shown[other]).round() < 1000.0)
+    })
+  }
 }

@@ -59,3 +59,20 @@ pub fn score(design: Design, patch: Patch, card: Rgb) -> F64 {
   points = points_under(design, patch).filter(point => point.is_lettering == is_lettering)
   points.sum(point => distance(point.color, card)) / F64(points.size)
 }
+
+fn middle_of(patch: Patch) -> (F64, F64) {
+  (patch.left / 2.0 + patch.right / 2.0, patch.top / 2.0 + patch.bottom / 2.0)
+}
+
+// Returns each of `others` that's nearest to `seat`, rounding aside.
+pub fn nearest_seats(patches: [Patch], seat: Size, others: [Size]) -> List<Size> {
+  (x, y) = middle_of(patches[seat])
+  gaps = others.map(other => {
+    middle = middle_of(patches[other])
+    (other, (middle.0 - x).hypot(middle.1 - y))
+  })
+
+  least = gaps.map(gap => gap.1).min() else return []
+  rounding = 1e-12 * patches.sum(patch => patch.left.abs() + patch.top.abs()) / F64(patches.size)
+  gaps.filter(gap => gap.1 <= least + rounding).map(gap => gap.0)
+}
