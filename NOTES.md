@@ -1,7 +1,6 @@
 # Notes
 
 ## Open questions
-- **Should lettering stay readable when its color runs out?** Today it gets the nearest color that's left, even if the background around it has that color too. White letters on yellow, with no white cards, turn yellow and vanish with no warning, while black cards stay in the box. The alternatives are to pick a color that stands out, or to refuse the plan.
 - **Should a thin stroke of lettering always be shown?** Today a seat is in the lettering only if most of its card is. So a stroke that's 0.4 of a card wide is always lost, and one that's 0.8 wide is lost when it falls evenly on two seats. The alternative is to count a seat that a stroke only crosses, which makes letters bolder.
 - **Should a card that can't be seen get a scarce color?** Today cards are taken not to hide each other. So seats under an overhanging tier get scarce colors like any others, unless the club blocks them. The alternative is to serve them last.
 
@@ -9,12 +8,14 @@
 1. Every usable seat gets exactly one card, and a blocked seat gets none.
 2. The plan never uses more cards of a color than the club owns.
 3. A seat in the lettering never goes without a better color that's in the background or still in the box.
-4. If there are too few cards, or anything else is refused, the plan that we had stays as it was.
+4. If there are too few cards, or anything else is refused, the whole plan that we had stays as it was, with its count of lettering seats and its list of unreadable ones.
 5. Each row's bundle holds exactly the cards that its seats need.
 6. A scarce color goes where it matters most: no other way to hand out the same cards looks closer to the design. A color matters most where its replacement would look worst.
 7. From the viewpoint, the picture is upright, not mirrored and in proportion, whatever the shape of the stand.
 8. No part of the picture lies outside the stand's outline, and it couldn't be larger about the same middle, rounding aside. README.md says what the outline and the middle are.
 9. Blocking a seat never moves the picture.
+10. The plan lists every unreadable seat, and no other. README.md says which those are.
+11. Unreadable lettering is only reported. It never changes a card or a bundle, and is never a reason to refuse.
 
 ## Other rules
 - A stroke that's thinner than the distance from one seat to the next may be lost.

@@ -42,6 +42,9 @@ fn main() -> Result<(), Box<dyn std::error::Error>> {
 - The stand's outline is the shape of a rubber band around all the whole cards, as seen from the viewpoint. Blocked seats count, so blocking one never moves the picture.
 - The picture's middle is at the center of the outline's area, where that shape would balance. The picture is upright, in proportion, and as large as it can be with all four corners inside the outline or on it. Seats outside it show the `backdrop`. To move or shrink it, add margins to the artwork.
 - Whatever falls on a gap inside the outline is lost, such as on a stairway, a blocked seat or a hollow in the stand's edge. The picture isn't moved to avoid gaps, so look at the preview.
+- Lettering can vanish into its ground, so check `plan.unreadable`. It lists the seats that don't stand out, by their indexes in the stand, in rising order. `plan.lettering_count` is the number of usable seats in the lettering. Whether to buy cards or recolor the word is up to you.
+  - A usable seat in the lettering is unreadable if its card is under 1,000 steps from the card of its ground seat, whether because of a shortage, the stock or the artwork. Black to white is 10,000 steps.
+  - Its ground seat is the nearest usable seat that isn't in the lettering, in any row, even one that shows the backdrop. That's measured between the middles of their patches, and any one of several that tie may be used. With no such seat, nothing is unreadable.
 - `fill` fails with `TooFewCards`, or with `BadView` if some seat isn't in front of a viewer who faces the middle of the stand. Malformed input, such as a position that isn't finite, is rejected as a `CallError`.
 - `project` returns the rectangle of the picture that each seat covers, for drawing a preview.
 

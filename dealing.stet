@@ -10,6 +10,10 @@ import ./sharing
 // Where seats have an equal claim to a scarce color, the ones with the lower `turn` get it.
 pub data Request { is_usable: Bool, wish: Wish, turn: Int }
 
+// A blocked seat is neither lettering nor ground.
+pub fn Request.is_lettering(self) -> Bool { @is_usable and @wish.is_lettering }
+pub fn Request.is_ground(self) -> Bool { @is_usable and not @wish.is_lettering }
+
 // Returns each seat's color, as an index into `stock`.
 pub fn deal(requests: [Request], stock: [Size]) -> List<Size?> {
   require requests.all(request => request.wish.mismatches.size == stock.size)

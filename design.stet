@@ -141,6 +141,6 @@ fn mismatch(runs: [Run], card: Shade) -> u16 {
 }
 
 // This is a whole number, so that seats that cover the same color tie exactly.
-fn distance(a: Shade, b: Shade) -> Int {
+pub fn distance(a: Shade, b: Shade) -> Int {
   ((a - b).length() * steps_from_black_to_white).round().to_int() else panic("a shade is finite")
 }

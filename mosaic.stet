@@ -3,6 +3,7 @@
 import ./dealing { Request }
 import ./design { Design, Rgb, Wish }
 import ./projection { BadView, Patch, Point, Seat, Stand }
+import ./readability
 
 // The cards of one color that the club owns. A plan names a color by its index in the stock.
 pub data Supply { color: Rgb, count: u32 }
@@ -48,13 +49,17 @@ export fn fill(edit plan: Plan, design: Design, stand: Stand, viewpoint: Point, 
   }
 
   // **Lettering first.**
-  claim if succeeds and requests_of(design, stand, viewpoint, stock) returns requests {
-    dealing.is_lettering_first(requests, stock.map(supply => Size(supply.count)), plan.cards)
+  claim if succeeds
+      and projection.project(stand, viewpoint, design.width, design.height) returns projected
+      and requests_of(design, stand.seats, projected, stock) returns asked {
+    dealing.is_lettering_first(asked, stock.map(supply => Size(supply.count)), plan.cards)
   }
 
   // **Where it matters most.**
-  claim if succeeds and requests_of(design, stand, viewpoint, stock) returns requests {
-    dealing.is_best(requests, stock.map(supply => Size(supply.count)), plan.cards)
+  claim if succeeds
+      and projection.project(stand, viewpoint, design.width, design.height) returns projected
+      and requests_of(design, stand.seats, projected, stock) returns asked {
+    dealing.is_best(asked, stock.map(supply => Size(supply.count)), plan.cards)
   }
 
   // **Bundles.**
@@ -81,29 +86,30 @@ export fn fill(edit plan: Plan, design: Design, stand: Stand, viewpoint: Point, 
   owned = counts.sum()
   if owned < needed { fail TooFewCards { needed, owned } }
 
-  cards = dealing.deal(requests_of(design, stand, viewpoint, stock), counts)
+  patches = projection.project(stand, viewpoint, design.width, design.height)
+  requests = requests_of(design, stand.seats, patches, stock)
+  cards = dealing.deal(requests, counts)
   bundles = bundles_of(stand.seats, cards, stock.size)
-  plan = Plan { cards, bundles }
+  lettering_count = requests.count(request => request.is_lettering())
+  palette = stock.map(supply => supply.color.shade())
+  unreadable = readability.unreadable_seats(requests, patches, cards, palette)
+  plan = Plan { cards, bundles, lettering_count, unreadable }
 }
 
-fn requests_of(design: Design, stand: Stand, viewpoint: Point, stock: [Supply]) -> List<Request>
-    fails BadView {
+fn requests_of(design: Design, seats: [Seat], patches: [Patch], stock: [Supply]) -> List<Request> {
+  require patches.size == seats.size
+
   // This ties the rules about lettering and the best plan to the picture. Each seat's request comes
-  // from its own patch, which is the one that `project` gives for a preview.
-  claim if succeeds {
-    projection.project(stand, viewpoint, design.width, design.height) returns projected
-      and result.size == stand.seats.size
-      and every seat, request in result {
-        request.is_usable == not stand.seats[seat].is_blocked
-          and is_wish_for(request.wish, design, projected[seat], stock)
-      }
+  // from its own patch.
+  claim result.size == seats.size and every seat, request in result {
+    request.is_usable == not seats[seat].is_blocked
+      and is_wish_for(request.wish, design, patches[seat], stock)
   }
 
-  patches = projection.project(stand, viewpoint, design.width, design.height)
   palette = stock.map(supply => supply.color.shade())
   turns = turns_of(patches)
   List.filled_by(patches.size, seat => Request {
-    is_usable: not stand.seats[seat].is_blocked,
+    is_usable: not seats[seat].is_blocked,
     wish: design.wish_at(patches[seat], palette),
     turn: turns[seat],
   })

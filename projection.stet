@@ -174,6 +174,8 @@ fn snapped(fraction: F64) -> F64 {
   if fraction.abs() > 0.5 - 1e-9 { F64.copysign(0.5, fraction) } else { fraction }
 }
 
+pub fn Patch.middle(self) -> Spot { vec2(@left / 2.0 + @right / 2.0, @top / 2.0 + @bottom / 2.0) }
+
 fn Patch.corners(self) -> List<Spot> {
   [vec2(@left, @top), vec2(@right, @top), vec2(@left, @bottom), vec2(@right, @bottom)]
 }

@@ -177,8 +177,8 @@ test "the nearest ground is found even if it's too many pixels away to square" {
 }
 
 // On a grid, many seats are equally near, and some are in the same place.
-fn random_stand(edit rng: random.Rng, is_grid: Bool) -> Stand {
-  seats = List.filled_by(1 + rng.below(100), _ => {
+fn random_stand(edit rng: random.Rng, size: Size, is_grid: Bool) -> Stand {
+  seats = List.filled_by(size, _ => {
     (x, y, z) = if is_grid {
       (F64(rng.below(9) - 4), 100.0, F64(rng.below(9) - 4))
     } else {
@@ -197,7 +197,7 @@ test "by the slow model, a plan lists every unreadable seat and no other" (
   level: u8,
 ) {
   var rng = random.new(seed)
-  stand = random_stand(edit rng, each(false, true))
+  stand = random_stand(edit rng, 1 + rng.below(each(3, 100)), each(false, true))
 
   // The two grays are about 1,000 steps apart.
   inks = [colors[0], colors[1], gray(level / 2), gray(level / 2 + u8(22 + rng.below(12)))]

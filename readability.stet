@@ -1,0 +1,34 @@
+// Finds the seats in the lettering whose cards don't stand out from the ground around them.
+
+import ./dealing { Request }
+import ./design { Shade }
+import ./projection { Patch }
+
+// Cards that are fewer steps apart than this look alike from across the pitch.
+const steps_to_stand_out = 1_000
+
+// Returns the seats in the lettering whose cards look like that of their ground seat, in rising
+// order. The ground seat is the nearest usable one that isn't in the lettering.
+pub fn unreadable_seats(
+  requests: [Request],
+  patches: [Patch],
+  cards: [Size?],
+  palette: [Shade],
+) -> List<Size> {
+  seats = List<Size>.filled_by(requests.size, seat => seat)
+  ground = seats.filter(seat => requests[seat].is_ground())
+  seats.filter(seat => {
+    requests[seat].is_lettering()
+      and ground.min_by(other => gap(patches[seat], patches[other])) is some(nearest)
+      and look_alike(cards[seat], cards[nearest], palette)
+  })
+}
+
+fn gap(a: Patch, b: Patch) -> F64 {
+  (a.middle().x - b.middle().x).hypot(a.middle().y - b.middle().y)
+}
+
+fn look_alike(a: Size?, b: Size?, palette: [Shade]) -> Bool {
+  (some(first), some(second)) = (a, b) else panic("every usable seat has a card")
+  design.distance(palette[first], palette[second]) < steps_to_stand_out
+}
