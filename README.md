@@ -9,7 +9,7 @@ This builds the crate, prints the packing list for a sample stand of 8,000 seats
 stet build --lib rust mosaic.stet -o dist/rust
 cargo run --manifest-path hosts/rust/Cargo.toml -- dist/preview.svg
 ```
-The caller is in hosts/rust, and test/hosts.sh runs its tests.
+The list ends with a warning if some of the lettering can't be read. The caller is in hosts/rust, and test/hosts.sh runs its tests.
 
 ## Use it
 Add `stet_mosaic = { path = "dist/rust" }` to your dependencies, with the path to that folder.

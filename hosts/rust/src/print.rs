@@ -2,7 +2,8 @@
 
 use stet_mosaic::{Patch, Plan, Rgb, Supply};
 
-/// A table for the people who pack the bundles, with a line for each row and a total.
+/// A table for the people who pack the bundles, with a line for each row and a total. It ends with
+/// a warning if some of the lettering can't be read.
 pub fn packing_list(plan: &Plan, color_names: &[&str]) -> String {
     let totals: Vec<usize> = (0..color_names.len())
         .map(|color| plan.bundles.values().map(|bundle| bundle[color]).sum())
@@ -13,7 +14,16 @@ pub fn packing_list(plan: &Plan, color_names: &[&str]) -> String {
         text += &line(row, bundle);
     }
 
-    text + &line("total", &totals)
+    text + &line("total", &totals) + &warning(plan)
+}
+
+fn warning(plan: &Plan) -> String {
+    if plan.unreadable.is_empty() {
+        return String::new();
+    }
+
+    let (unreadable, lettering) = (plan.unreadable.len(), plan.lettering_count);
+    format!("Warning: {unreadable} of {lettering} lettering seats don't stand out.\n")
 }
 
 fn line(title: &str, cells: &[impl std::fmt::Display]) -> String {

@@ -1,7 +1,7 @@
 //! Calls the built library as the club's tool would.
 
-use club::print::{packing_list, preview};
-use club::sample::{design, stand, stock, COLOR_NAMES, VIEWPOINT, WHITE};
+use club::print::preview;
+use club::sample::{design, stand, stock, VIEWPOINT, WHITE};
 use std::collections::BTreeMap;
 use std::f64::consts::{PI, TAU};
 use stet_mosaic::{fill, project, stet, BadView, FillFailure, Patch, Plan, Point, TooFewCards};
@@ -134,19 +134,6 @@ fn malformed_input_is_rejected_and_leaves_the_plan_untouched() {
     }
 
     assert_eq!(plan, sample_plan());
-}
-
-#[test]
-fn the_packing_list_has_a_line_for_each_row_and_a_total() {
-    let bundles = BTreeMap::from([("A01".into(), vec![3, 0]), ("A02".into(), vec![1, 12])]);
-    let list = packing_list(&Plan { bundles, ..Plan::with_defaults() }, &COLOR_NAMES[..2]);
-    let expected = [
-        "row        black   white",
-        "A01            3       0",
-        "A02            1      12",
-        "total          4      12",
-    ];
-    assert_eq!(list.lines().collect::<Vec<_>>(), expected);
 }
 
 #[test]

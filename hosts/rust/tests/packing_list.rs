@@ -1,0 +1,54 @@
+//! What the people who pack the bundles are given.
+
+use club::print::packing_list;
+use club::sample::{COLOR_NAMES, YELLOW};
+use std::collections::BTreeMap;
+use stet_mosaic::{fill, Card, Design, Pixel, Plan, Point, Rgb, Seat, Stand, Supply};
+
+#[test]
+fn the_packing_list_has_a_line_for_each_row_and_a_total() {
+    let bundles = BTreeMap::from([("A01".into(), vec![3, 0]), ("A02".into(), vec![1, 12])]);
+    let list = packing_list(&Plan { bundles, ..Plan::with_defaults() }, &COLOR_NAMES[..2]);
+    let expected = [
+        "row        black   white",
+        "A01            3       0",
+        "A02            1      12",
+        "total          4      12",
+    ];
+    assert_eq!(list.lines().collect::<Vec<_>>(), expected);
+}
+
+/// The list for five seats that alternate between a yellow ground and white lettering.
+fn list_for_white_on_yellow(white_cards: u32) -> String {
+    let [white, black] = [255, 0].map(|level| Rgb { red: level, green: level, blue: level });
+    let pixels = [YELLOW, white, YELLOW, white, YELLOW]
+        .map(|color| Pixel { color, is_lettering: color == white });
+    let design = Design { width: 5, height: 1, pixels: pixels.to_vec(), backdrop: black };
+    let seats = [0.0, 1.0, 2.0, 3.0, 4.0].map(|x| Seat {
+        row: "A01".into(),
+        position: Point { x, y: 100.0, z: 0.0 },
+        is_blocked: false,
+    });
+    let stand = Stand { seats: seats.to_vec(), card: Card { width: 1.0, height: 1.0, lift: 0.0 } };
+    let stock = [(white, white_cards), (YELLOW, 10), (black, 10)]
+        .map(|(color, count)| Supply { color, count });
+
+    let mut plan = Plan::with_defaults();
+    fill(&mut plan, &design, &stand, &Point { x: 2.0, y: 0.0, z: 0.0 }, &stock).unwrap();
+    packing_list(&plan, &["white", "yellow", "black"])
+}
+
+#[test]
+fn the_list_ends_with_a_warning_if_lettering_is_unreadable() {
+    for (white_cards, unreadable) in [(0, 2), (1, 1)] {
+        let list = list_for_white_on_yellow(white_cards);
+        let warning = format!("\nWarning: {unreadable} of 2 lettering seats don't stand out.\n");
+        assert!(list.ends_with(&warning), "{list}");
+    }
+}
+
+#[test]
+fn there_is_no_warning_if_all_the_lettering_stands_out() {
+    let list = list_for_white_on_yellow(2);
+    assert!(list.ends_with("\ntotal          2       3       0\n"), "{list}");
+}
