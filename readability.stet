@@ -2,6 +2,7 @@
 
 import ./dealing { Request }
 import ./design { Shade }
+import ./nearby
 import ./projection { Patch }
 
 // Cards that are fewer steps apart than this look alike from across the pitch.
@@ -16,16 +17,12 @@ pub fn unreadable_seats(
   palette: [Shade],
 ) -> List<Size> {
   seats = List<Size>.filled_by(requests.size, seat => seat)
+  lettering = seats.filter(seat => requests[seat].is_lettering())
   ground = seats.filter(seat => requests[seat].is_ground())
-  seats.filter(seat => {
-    requests[seat].is_lettering()
-      and ground.min_by(other => gap(patches[seat], patches[other])) is some(nearest)
-      and look_alike(cards[seat], cards[nearest], palette)
+  ground_seats = nearby.nearest_to_each(nearby.places_of(patches), lettering, ground)
+  lettering.filter(seat => {
+    ground_seats[seat] is some(other) and look_alike(cards[seat], cards[other], palette)
   })
-}
-
-fn gap(a: Patch, b: Patch) -> F64 {
-  (a.middle().x - b.middle().x).hypot(a.middle().y - b.middle().y)
 }
 
 fn look_alike(a: Size?, b: Size?, palette: [Shade]) -> Bool {

@@ -1,6 +1,7 @@
 //! Plans more seats than any stadium has, from a large photograph, with every card needed.
 
-use std::time::Instant;
+use std::f64::consts::TAU;
+use std::time::{Duration, Instant};
 use stet_mosaic::{fill, Card, Design, Pixel, Plan, Point, Rgb, Seat, Stand, Supply};
 
 const ROWS: usize = 200;
@@ -52,6 +53,54 @@ fn a_whole_stadium_uses_every_card() {
         for color in 0..color_count {
             assert_eq!(plan.cards.iter().filter(|card| **card == Some(color)).count(), count);
             assert_eq!(plan.bundles.values().map(|bundle| bundle[color]).sum::<usize>(), count);
+        }
+    }
+}
+
+/// Plans a black picture in black cards, so all of its lettering is unreadable if it has any ground.
+fn plan_in_black(stand: &Stand, is_lettering: impl Fn(usize) -> bool) -> (Plan, Duration) {
+    let color = Rgb { red: 0, green: 0, blue: 0 };
+    let (width, height) = (100, 40);
+    let pixels =
+        (0..width * height).map(|at| Pixel { color, is_lettering: is_lettering(at % width) });
+    let design = Design { width, height, pixels: pixels.collect(), backdrop: color };
+    let stock = [Supply { color, count: stand.seats.len() as u32 }];
+
+    let mut plan = Plan::with_defaults();
+    let start = Instant::now();
+    fill(&mut plan, &design, stand, &Point { x: 150.0, y: -200.0, z: 0.0 }, &stock).unwrap();
+    (plan, start.elapsed())
+}
+
+/// Half of the seats are in a ring, and are all almost equally near to the rest, at its center.
+fn ring() -> Stand {
+    let mut stand = stand();
+    let half = stand.seats.len() / 2;
+    for (index, seat) in stand.seats.iter_mut().enumerate() {
+        let radius = if index < half { 100.0 } else { 0.01 * (index - half) as f64 / half as f64 };
+        let (sin, cos) = (TAU * 0.618_034 * index as f64).sin_cos();
+        seat.position =
+            Point { x: 150.0 + radius * cos, y: 0.0, z: radius * sin - stand.card.lift };
+    }
+
+    stand
+}
+
+#[test]
+fn finding_the_unreadable_seats_adds_little_time() {
+    for stand in [stand(), ring()] {
+        let (_, plain) = plan_in_black(&stand, |_| false);
+        for columns in [0..1, 0..50, 0..100] {
+            let (plan, time) = plan_in_black(&stand, |column| columns.contains(&column));
+            println!(
+                "{} lettering seats took {time:.2?}, and none {plain:.2?}",
+                plan.lettering_count
+            );
+            assert_eq!(plan.unreadable.len(), plan.lettering_count);
+            assert!(columns.len() < 100 || plan.lettering_count >= 60_000);
+
+            // The aim is a second. This leaves room for a busy machine, but not for trying each pair.
+            assert!(time < 10 * plain + Duration::from_secs(5), "{time:?} for {columns:?}");
         }
     }
 }
