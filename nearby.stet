@@ -31,15 +31,20 @@ pub fn nearest_to_each(places: [Place], seats: [Size], candidates: [Size]) -> Li
   nearest
 }
 
+// With no more seats than this, it's quicker to measure from each one than to halve them again.
+const max_few = 16
+
 // Halves the seats again and again. Each group drops the candidates that can't be nearest to any
-// part of it, until just one is left. A k-d tree would be far slower where many candidates are
+// part of it. A k-d tree would be far slower where many candidates are
 // almost equally near, as in a ring around the seats.
 fn search(edit nearest: [Size?], places: [Place], seats: [Size], candidates: [Size]) {
-  if seats.is_empty() { return }
+  if seats.size <= max_few {
+    for seat in seats { nearest[seat] = nearest_to(places[seat], places, candidates) }
+    return
+  }
 
   bounds = Bounds.around(places, seats)
-  middle = bounds.middle()
-  favorite = candidates.min_by(seat => squared_distance(places[seat], middle)) else return
+  favorite = nearest_to(bounds.middle(), places, candidates) else return
   var rivals = candidates.filter(seat => bounds.has_place_nearer(places[seat], places[favorite]))
   if rivals.is_empty() {
     for seat in seats { nearest[seat] = favorite }
@@ -54,6 +59,10 @@ fn search(edit nearest: [Size?], places: [Place], seats: [Size], candidates: [Si
     seats.filter(seat => not bounds.is_in_first_half(places[seat])),
     rivals,
   )
+}
+
+fn nearest_to(place: Place, places: [Place], candidates: [Size]) -> Size? {
+  candidates.min_by(seat => squared_distance(place, places[seat]))
 }
 
 fn squared_distance(a: Place, b: Place) -> i128 {
