@@ -72,7 +72,7 @@ spec fn mean_steps(points: [Pixel], card: Shade) -> Int {
   points.sum(point => steps_between(point.color.shade(), card)) / max(points.size, 1)
 }
 
-spec fn steps_between(a: Shade, b: Shade) -> Int {
+pub spec fn steps_between(a: Shade, b: Shade) -> Int {
   ((a - b).length() * 10_000.0).round().to_int() else 0
 }
 

@@ -2,6 +2,7 @@
 
 import ./dealing { Request }
 import ./design { Design, Rgb, Wish }
+import ./nearby
 import ./projection { BadView, Patch, Point, Seat, Stand }
 import ./readability
 
@@ -67,6 +68,23 @@ export fn fill(edit plan: Plan, design: Design, stand: Stand, viewpoint: Point, 
     are_bundles_for(plan.bundles, stand.seats, plan.cards, stock.size)
   }
 
+  // **The number of seats in the lettering.**
+  claim if succeeds
+      and projection.project(stand, viewpoint, design.width, design.height) returns projected {
+    plan.lettering_count == range_list(0, stand.seats.size).count(seat => {
+      not stand.seats[seat].is_blocked and design.is_lettering_under(projected[seat])
+    })
+  }
+
+  // **Every unreadable seat, and no other.**
+  claim if succeeds
+      and projection.project(stand, viewpoint, design.width, design.height) returns projected
+      and requests_of(design, stand.seats, projected, stock) returns asked
+      and nearby.places_of(projected) returns places {
+    shades = stock.map(supply => supply.color.shade())
+    readability.is_list_for(plan.unreadable, asked, places, plan.cards, shades)
+  }
+
   // **Untouched.** Too few cards are always refused, and enough are never refused as too few.
   claim if fails { identical(plan, old plan) }
   claim (fails TooFewCards)
@@ -92,7 +110,7 @@ export fn fill(edit plan: Plan, design: Design, stand: Stand, viewpoint: Point, 
   bundles = bundles_of(stand.seats, cards, stock.size)
   lettering_count = requests.count(request => request.is_lettering())
   palette = stock.map(supply => supply.color.shade())
-  unreadable = readability.unreadable_seats(requests, patches, cards, palette)
+  unreadable = readability.unreadable_seats(requests, nearby.places_of(patches), cards, palette)
   plan = Plan { cards, bundles, lettering_count, unreadable }
 }
 
