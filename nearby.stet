@@ -54,8 +54,8 @@ pub spec fn gap(a: Place, b: Place) -> Int { (a.x - b.x) * (a.x - b.x) + (a.y - 
 const max_few = 16
 
 // Halves the seats again and again. Each group drops the candidates that can't be nearest to any
-// part of it. A k-d tree would be far slower where many candidates are
-// almost equally near, as in a ring around the seats.
+// part of it. A k-d tree would be far slower where many candidates are almost equally near, as in a
+// ring around the seats.
 fn search(edit nearest: [Size?], places: [Place], seats: [Size], candidates: [Size]) {
   proved require nearest.size == places.size
   proved require (every seat in seats { seat < places.size }),
@@ -73,6 +73,7 @@ fn search(edit nearest: [Size?], places: [Place], seats: [Size], candidates: [Si
   bounds = Bounds.around(places, seats)
   favorite = nearest_to(bounds.middle(), places, candidates) else panic("there are candidates")
   var rivals = candidates.filter(seat => bounds.has_place_nearer(places[seat], places[favorite]))
+
   spec is_one_place = bounds.left == bounds.right and bounds.top == bounds.bottom
   prove if is_one_place { rivals.is_empty() } by {
     prove every seat in candidates { not bounds.has_place_nearer(places[seat], places[favorite]) }
@@ -128,8 +129,6 @@ fn Bounds.around(places: [Place], seats: [Size]) -> Bounds {
   start = places[seats[0]]
   var bounds = Bounds { left: start.x, top: start.y, right: start.x, bottom: start.y }
   for seat in seats {
-    invariant bounds.touches(places, seats)
-
     bounds = Bounds {
       left: min(bounds.left, places[seat].x),
       top: min(bounds.top, places[seat].y),
