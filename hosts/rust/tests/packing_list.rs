@@ -18,6 +18,24 @@ fn the_packing_list_has_a_line_for_each_row_and_a_total() {
     assert_eq!(list.lines().collect::<Vec<_>>(), expected);
 }
 
+#[test]
+fn long_names_leave_each_count_under_its_color() {
+    let bundles = BTreeMap::from([
+        ("Arquibancada 12".into(), vec![25, 7]),
+        ("Leste 1".into(), vec![3, 40]),
+        ("Praça Tricolor 3".into(), vec![0, 12]),
+    ]);
+    let list = packing_list(&Plan { bundles, ..Plan::with_defaults() }, &["branco", "vermelho"]);
+    let expected = [
+        "row               branco vermelho",
+        "Arquibancada 12       25        7",
+        "Leste 1                3       40",
+        "Praça Tricolor 3       0       12",
+        "total                 28       59",
+    ];
+    assert_eq!(list.lines().collect::<Vec<_>>(), expected);
+}
+
 /// The list for five seats that alternate between a yellow ground and white lettering.
 fn list_for_white_on_yellow(white_cards: u32) -> String {
     let [white, black] = [255, 0].map(|level| Rgb { red: level, green: level, blue: level });
