@@ -36,6 +36,53 @@ fn long_names_leave_each_count_under_its_color() {
     assert_eq!(list.lines().collect::<Vec<_>>(), expected);
 }
 
+/// Returns a line's words, and the column where each ends. A cedilla that's a code point of its own
+/// is first joined to its letter.
+fn words_of(line: &str) -> (Vec<String>, Vec<usize>) {
+    let line: Vec<char> = line.replace("c\u{327}", "ç").chars().chain([' ']).collect();
+    let ends = (1..line.len()).filter(|&at| line[at - 1] != ' ' && line[at] == ' ').collect();
+    (String::from_iter(&line).split_whitespace().map(String::from).collect(), ends)
+}
+
+fn assert_lined_up(row: &str, colors: [&str; 2], counts: [usize; 2]) {
+    let bundles = BTreeMap::from([("A".into(), vec![1, 1]), (row.into(), counts.to_vec())]);
+    let list = packing_list(&Plan { bundles, ..Plan::with_defaults() }, &colors);
+    let expected = [
+        format!("row {} {}", colors[0], colors[1]),
+        "A 1 1".into(),
+        format!("{row} {} {}", counts[0], counts[1]),
+        format!("total {} {}", counts[0] + 1, counts[1] + 1),
+    ];
+
+    let lines: Vec<_> = list.lines().map(words_of).collect();
+    assert_eq!(lines.len(), expected.len());
+    for ((words, ends), expected) in lines.iter().zip(expected) {
+        assert_eq!(*words, words_of(&expected).0, "columns run together in\n{list}");
+        assert_eq!(ends[1..], lines[0].1[1..], "a count isn't under its color in\n{list}");
+    }
+}
+
+#[test]
+fn every_count_ends_under_its_color_however_long_the_names_and_counts_are() {
+    let names: Vec<String> = ["c", "ç", "c\u{327}"]
+        .iter()
+        .flat_map(|letter| [1, 7, 8, 9, 30].map(|length| letter.repeat(length)))
+        .collect();
+
+    // A total is one more than these, so it may be wider than any count above it.
+    let counts = [0, 9_999_999, 99_999_999, 999_999_999_999];
+    for row in &names {
+        for first in &names {
+            for second in &names {
+                for count in counts {
+                    assert_lined_up(row, [first, second], [count, 5]);
+                    assert_lined_up(row, [first, second], [5, count]);
+                }
+            }
+        }
+    }
+}
+
 /// The list for five seats that alternate between a yellow ground and white lettering.
 fn list_for_white_on_yellow(white_cards: u32) -> String {
     let [white, black] = [255, 0].map(|level| Rgb { red: level, green: level, blue: level });
