@@ -25,5 +25,6 @@
 - Blocked seats too have to be in front of the viewpoint, so leave out seats that aren't part of the mosaic.
 - The viewer faces the mean position of the cards, with a level horizon. Cards are taken to face the viewer.
 - Seats with the same `row` text share a bundle. A row whose seats are all blocked has a bundle of zeros.
+- In the sample caller's packing list, a column is 8 characters wide, or wider if its names or counts need it. An accented letter is one character, even if its accent is a separate code point.
 - If there are too few cards and the viewpoint is bad as well, the failure is `TooFewCards`.
 - A new plan doesn't depend on the old one, and the same input always gives the same plan.

@@ -2,6 +2,8 @@
 
 use stet_mosaic::{Patch, Plan, Rgb, Supply};
 
+const MIN_COLUMN_WIDTH: usize = 8;
+
 /// A table for the people who pack the bundles, with a line for each row and a total. It ends with
 /// a warning if some of the lettering can't be read.
 pub fn packing_list(plan: &Plan, color_names: &[&str]) -> String {
@@ -9,12 +11,10 @@ pub fn packing_list(plan: &Plan, color_names: &[&str]) -> String {
         .map(|color| plan.bundles.values().map(|bundle| bundle[color]).sum())
         .collect();
 
-    let mut text = line("row", color_names);
-    for (row, bundle) in &plan.bundles {
-        text += &line(row, bundle);
-    }
-
-    text + &line("total", &totals) + &warning(plan)
+    let mut lines = vec![line("row", color_names)];
+    lines.extend(plan.bundles.iter().map(|(row, bundle)| line(row, bundle)));
+    lines.push(line("total", &totals));
+    table(&lines) + &warning(plan)
 }
 
 fn warning(plan: &Plan) -> String {
@@ -26,9 +26,37 @@ fn warning(plan: &Plan) -> String {
     format!("Warning: {unreadable} of {lettering} lettering seats don't stand out.\n")
 }
 
-fn line(title: &str, cells: &[impl std::fmt::Display]) -> String {
-    let cells: String = cells.iter().map(|cell| format!("{cell:>8}")).collect();
-    format!("{title:<8}{cells}\n")
+/// A line's cells. Each one after the title begins with a space, to keep the columns apart.
+fn line(title: &str, cells: &[impl std::fmt::Display]) -> Vec<String> {
+    std::iter::once(title.to_string()).chain(cells.iter().map(|cell| format!(" {cell}"))).collect()
+}
+
+/// Lines up the first column on its left, and the others on their right.
+fn table(lines: &[Vec<String>]) -> String {
+    let mut widths = Vec::new();
+    for line in lines {
+        widths.resize(widths.len().max(line.len()), MIN_COLUMN_WIDTH);
+        for (width, cell) in widths.iter_mut().zip(line) {
+            *width = width_of(cell).max(*width);
+        }
+    }
+
+    let mut text = String::new();
+    for line in lines {
+        for (column, cell) in line.iter().enumerate() {
+            let padding = " ".repeat(widths[column] - width_of(cell));
+            text += &if column == 0 { format!("{cell}{padding}") } else { padding + cell };
+        }
+
+        text.push('\n');
+    }
+
+    text
+}
+
+/// An accent may be a code point of its own after its letter, and then it takes no room.
+fn width_of(text: &str) -> usize {
+    text.chars().filter(|c| !('\u{300}'..='\u{36f}').contains(c)).count()
 }
 
 /// An SVG picture of the cards, each drawn at its seat's patch.
