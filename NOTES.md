@@ -1,8 +1,7 @@
 # Notes
 
 ## Open questions
-- **Should a thin stroke of lettering always be shown?** Today a seat is in the lettering only if most of its card is. So a stroke that's 0.4 of a card wide is always lost, and one that's 0.8 wide is lost when it falls evenly on two seats. The alternative is to count a seat that a stroke only crosses, which makes letters bolder.
-- **Should a card that can't be seen get a scarce color?** Today cards are taken not to hide each other. So seats under an overhanging tier get scarce colors like any others, unless the club blocks them. The alternative is to serve them last.
+None.
 
 ## Rules that must always hold
 1. Every usable seat gets exactly one card, and a blocked seat gets none.
@@ -18,7 +17,6 @@
 11. Unreadable lettering is only reported. It never changes a card or a bundle, and is never a reason to refuse.
 
 ## Other rules
-- A stroke that's thinner than the distance from one seat to the next may be lost.
 - A color's score at a seat is a distance in Oklab, and lower is better. It's counted in whole steps, with 10,000 from black to white. Every seat counts the same, however far away it is.
 - A shortage in a fade moves each tone along to the next, so a seat may give up its own color to one that would look worse without it. It keeps its color if the swap would leave the two much further from the design in all.
 - Apart from lettering, the artist can't mark one area as more important than another. The backdrop has the same claim on a scarce color as the picture's background.

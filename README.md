@@ -1,5 +1,5 @@
 # Card mosaics for the stands
-A library for Rust programs that plans a giant picture made of cards held overhead. Give it a design, the seats' positions, a viewpoint and the club's stock of each color. It works out which part of the picture each seat covers from that viewpoint, and fills in each seat's card and each row's bundle.
+A library for Rust programs that plans a giant picture made of cards held overhead. Give it a design, the seats' positions, a viewpoint and the club's stock of each color. It works out which part of the picture each seat covers from that viewpoint, and fills in each seat's card and each row's bundle. The plan also says which seats in the lettering won't stand out.
 
 Lettering gets its colors first. After that, a scarce color goes where its replacement would look worst, and a shortage in a flat area is spread thinly over it.
 
@@ -36,6 +36,10 @@ fn main() -> Result<(), Box<dyn std::error::Error>> {
     // A color is an index into the stock. The only white card went to the lettering.
     assert_eq!(plan.cards, [Some(1), Some(0)]);
     assert_eq!(plan.bundles["North 1"], [1, 1]);
+
+    // White stands out from green, so there's nothing to warn about.
+    assert_eq!(plan.lettering_count, 1);
+    assert!(plan.unreadable.is_empty());
     Ok(())
 }
 ```
@@ -48,7 +52,11 @@ fn main() -> Result<(), Box<dyn std::error::Error>> {
 - `fill` fails with `TooFewCards`, or with `BadView` if some seat isn't in front of a viewer who faces the middle of the stand. Malformed input, such as a position that isn't finite, is rejected as a `CallError`.
 - `project` returns the rectangle of the picture that each seat covers, for drawing a preview.
 
-For 120,000 seats and an 8-megapixel photograph, with no card to spare, it took 0.5 s with 8 colors, and 2 s and 250 MB with 32. With 120 colors it took 15 s and 1.1 GB. A stock that has dozens of tones of one hue takes a few times as long.
+For 120,000 seats and an 8-megapixel photograph, with no card to spare, it took 0.5 s with 8 colors, and 2 s and 250 MB with 32. With 120 colors it took 15 s and 1.1 GB. A stock that has dozens of tones of one hue takes a few times as long. Finding the unreadable seats adds under 0.1 s, or about a second for a contrived stand whose ground is a ring around tightly packed lettering.
+
+## Limits
+- **A thin stroke may be lost,** since a seat is in the lettering only when most of its card is. `plan.unreadable` doesn't report that. Draw strokes at least as wide as the distance from one seat to the next.
+- **Cards are taken not to hide each other,** since the input says nothing of roofs or overhangs. A seat that can't be seen may get a scarce color, or be a ground seat, like any other. Block the seats that can't be seen.
 
 ## What's proved
 For every call of `fill` that returns:
@@ -59,23 +67,26 @@ For every call of `fill` that returns:
 - If a color would score better at a seat in the lettering than the one it got, all the cards of that color are in the lettering already.
 - No other plan within the stock has a lower total penalty for the lettering, or the same and a lower one for the background. A seat's penalty is its score plus 1/40,000 of that score's square, rounded down to a quarter of a step.
 - Each row has a bundle, which counts exactly its seats' cards.
-- It fails with `TooFewCards` exactly when there are fewer cards than usable seats, and gives both numbers. With enough cards, it fails exactly when `project` refuses the view. After any failure, the plan is as it was.
+- `lettering_count` is the number of usable seats in the lettering.
+- `unreadable` lists every unreadable seat and no other, in rising order, each once. Where several seats tie to be a ground seat, it agrees with one of them.
+- It fails with `TooFewCards` exactly when there are fewer cards than usable seats, and gives both numbers. With enough cards, it fails exactly when `project` refuses the view. After any failure, the whole plan is as it was.
 
 For every call of `project`:
 - Blocking seats or renaming rows changes no patch, and doesn't decide whether the view is refused.
 - It finishes without a panic, unless memory runs out, and gives one patch for each seat or a refusal.
 
-These proofs take two things as given: where each patch is, and where each color lies in Oklab. Both are only tested. They don't say that the lettering can be read: thin strokes may be lost, and a replacement color may match the background.
+These proofs take three things as given: where each patch is, where its middle is, and where each color lies in Oklab. Those are only tested. They don't say that lettering with no unreadable seats can be read, because of the limits above.
 
 ## What's only tested
 - The conversion of a color to Oklab, against published values and a second version of the formulas.
 - The projection, and when a viewpoint is refused. Generated stands are compared with a slow model of the view.
 - Where the picture goes: that it's centered in the outline, and as large as fits inside it. This is tried on generated stands, with a slow model of the outline.
+- The middles of the patches, which decide the ground seats. Generated stands are compared with a slow model that measures every pair.
 - That in tones of one hue, a shortage never gives a plainly darker seat a plainly lighter card, except to favor the lettering.
 - The even spread of a shortage, on generated stands with cards of many sizes.
 - That a new plan doesn't depend on the old one.
 - That `fill` finishes, and doesn't panic.
-- The Rust caller.
+- The Rust caller, with its packing list's columns and warning.
 
 ## What's checked as it runs
 - Input from Rust: that positions are finite, sizes are over 0, and a design has all of its pixels.
