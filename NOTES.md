@@ -7,14 +7,18 @@ None.
 1. Every usable seat gets exactly one card, and a blocked seat gets none.
 2. The plan never uses more cards of a color than the club owns.
 3. A seat in the lettering never goes without a better color that's in the background or still in the box.
-4. If there are too few cards, or anything else is refused, the whole plan that we had stays as it was, with its count of lettering seats and its list of unreadable ones.
+4. If there are too few cards, or anything else is refused, the whole plan that we had stays as it was, with its zoom, its counts and its list of unreadable seats. That holds under every placement.
 5. Each row's bundle holds exactly the cards that its seats need.
 6. A scarce color goes where it matters most: no other way to hand out the same cards looks closer to the design. A color matters most where its replacement would look worst.
 7. From the viewpoint, the picture is upright, not mirrored and in proportion, whatever the shape of the stand.
-8. No part of the picture lies outside the stand's outline, and it couldn't be larger about the same middle, rounding aside. README.md says what the outline and the middle are.
-9. Blocking a seat never moves the picture.
+8. Under Whole, no part of the picture lies outside the stand's outline, and it couldn't be larger about the same middle, rounding aside. README.md says what the outline and the middle are.
+9. Blocking a seat never moves the picture, under any placement.
 10. The plan lists every unreadable seat, and no other. README.md says which those are.
 11. Unreadable lettering is only reported. It never changes a card or a bundle, and is never a reason to refuse.
+12. On a stand with seats, no plan leaves any part of a marked pixel outside the outline. Full stops short of that, and Pinned is refused.
+13. A call that names no placement means Whole.
+14. A preview has the patches that the plan uses, and is refused for the same reasons, stock aside.
+15. Lettering on gaps is only reported. It never moves the picture, and is never a reason to refuse.
 
 ## Other rules
 - A color's score at a seat is a distance in Oklab, and lower is better. It's counted in whole steps, with 10,000 from black to white. Every seat counts the same, however far away it is.
@@ -24,5 +28,7 @@ None.
 - The viewer faces the mean position of the cards, with a level horizon. Cards are taken to face the viewer.
 - Seats with the same `row` text share a bundle. A row whose seats are all blocked has a bundle of zeros.
 - In the sample caller's packing list, a column is 8 characters wide, or wider if its names or counts need it. An accented letter is one character, even if its accent is a separate code point.
-- If there are too few cards and the viewpoint is bad as well, the failure is `TooFewCards`.
+- The millionth of a pixel that counts as inside is a pixel of the placed picture, and is measured straight out from each edge. Full doesn't use it to grow: it stops where the lettering touches the outline.
+- If Full would enlarge the picture by under a millionth of a pixel, it gives exactly what Whole does.
+- A zoom is too extreme if a patch could overflow, whichever seat is pinned, or if the whole stand's width or height would round to nothing beside the picture's. That goes for a zoom that Full arrives at too. A point that's merely far away isn't a bad view.
 - A new plan doesn't depend on the old one, and the same input always gives the same plan.
