@@ -20,6 +20,12 @@ pub data Design {
   backdrop: Rgb,
 } where width.checked_mul(height) == some(pixels.size), "a design must have width * height pixels"
 
+pub fn Design.row(self, row: Size) -> [Pixel] {
+  require row < @height
+
+  @pixels[row * @width..(row + 1) * @width]
+}
+
 // What one seat would like to show. For each color of card, `mismatches` says how wrong that color
 // would look there, and 0 is a perfect match.
 pub data Wish { is_lettering: Bool, mismatches: List<u16> }

@@ -2,6 +2,7 @@
 
 import ./dealing { Request }
 import ./design { Design, Rgb, Wish }
+import ./gaps
 import ./nearby
 import ./projection { BadView, Patch, Point, Seat, Stand }
 import ./readability
@@ -19,6 +20,11 @@ pub data Plan {
   // The seats in the lettering that don't stand out, as indexes into the stand's seats, in rising
   // order. Each one's card is too like that of the nearest usable seat outside the lettering.
   unreadable: List<Size> = [],
+  // How many of the design's pixels are marked as lettering.
+  marked_count: Size = 0,
+  // How many of those have their middles in no usable seat's patch. It's seldom 0 on a real stand,
+  // since even the slits between cards count.
+  marked_on_gaps: Size = 0,
 }
 
 pub data TooFewCards { needed: Size, owned: Size }
@@ -111,7 +117,9 @@ export fn fill(edit plan: Plan, design: Design, stand: Stand, viewpoint: Point, 
   lettering_count = requests.count(request => request.is_lettering())
   palette = stock.map(supply => supply.color.shade())
   unreadable = readability.unreadable_seats(requests, nearby.places_of(patches), cards, palette)
-  plan = Plan { cards, bundles, lettering_count, unreadable }
+  marked_count = design.pixels.count(pixel => pixel.is_lettering)
+  marked_on_gaps = gaps.marked_on_gaps(design, stand.seats, patches)
+  plan = Plan { cards, bundles, lettering_count, unreadable, marked_count, marked_on_gaps }
 }
 
 fn requests_of(design: Design, seats: [Seat], patches: [Patch], stock: [Supply]) -> List<Request> {

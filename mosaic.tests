@@ -464,3 +464,13 @@ test "what falls on a stairway is lost" {
   stand = stand_of(List.filled(2, [0.0, 1.0, 3.0, 4.0]))
   expect drawn(plan_seen_from(2.0, 0.5, ["WrWrr", "rrWrW"], stand), 4) == ["wrrr", "rrrw"]
 }
+
+test "a plan counts the marked pixels, and those that fall on a stairway" {
+  stand = stand_of([[0.0, 1.0, 2.0, 4.0, 5.0, 6.0]])
+  plan = plan_seen_from(3.0, 0.0, ["rWr"], stand)
+  expect drawn(plan, 6) == ["bbrrbb"]
+  expect plan.lettering_count == 0 and plan.marked_count == 1 and plan.marked_on_gaps == 1
+
+  wider = plan_seen_from(3.0, 0.0, ["WWW"], stand)
+  expect wider.marked_count == 3 and wider.marked_on_gaps == 1
+}

@@ -29,6 +29,10 @@ pub data Stand { seats: List<Seat>, card: Card }
 // or wholly outside the picture.
 pub data Patch { left: F64, top: F64, right: F64, bottom: F64 }
 
+// Anything that's out of a patch or the outline by less than this many pixels is inside it, so that
+// rounding can't decide.
+pub const tolerance = 1e-6
+
 pub type BadView =
   // The viewpoint is at the middle of the stand, or straight above or below it.
   | no_direction

@@ -2,7 +2,7 @@
 // in README.md and NOTES.md, and mustn't call the code that it checks.
 
 import ./design { Design, Pixel, Rgb }
-import ./projection { Patch }
+import ./projection { Patch, Seat }
 
 // These are the formulas that Björn Ottosson published with Oklab.
 pub fn oklab(color: Rgb) -> (F64, F64, F64) {
@@ -75,4 +75,24 @@ pub fn nearest_seats(patches: [Patch], seat: Size, others: [Size]) -> List<Size>
   least = gaps.map(gap => gap.1).min() else return []
   rounding = 1e-12 * patches.sum(patch => patch.left.abs() + patch.top.abs()) / F64(patches.size)
   gaps.filter(gap => gap.1 <= least + rounding).map(gap => gap.0)
+}
+
+// Returns the top left corner of each marked pixel.
+pub fn marked_pixels(design: Design) -> List<(F64, F64)> {
+  List
+    .filled_by(design.pixels.size, index => index)
+    .filter(index => design.pixels[index].is_lettering)
+    .map(index => (F64(index % design.width), F64(index / design.width)))
+}
+
+pub fn marked_on_gaps(design: Design, seats: [Seat], patches: [Patch]) -> Size {
+  marked_pixels(design).count(((left, top)) => {
+    (x, y) = (left + 0.5, top + 0.5)
+    for seat, patch in patches {
+      outs = [patch.left - x, x - patch.right, patch.top - y, y - patch.bottom]
+      if not seats[seat].is_blocked and outs.all(out => out < 1e-6) { return false }
+    }
+
+    true
+  })
 }
