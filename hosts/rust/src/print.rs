@@ -4,8 +4,8 @@ use stet_mosaic::{Patch, Plan, Rgb, Supply};
 
 const MIN_COLUMN_WIDTH: usize = 8;
 
-/// A table for the people who pack the bundles, with a line for each row and a total. It ends with
-/// a warning if some of the lettering can't be read.
+/// A table for the people who pack the bundles, with a line for each row and a total. It goes on to
+/// say if some of the lettering falls on gaps, and ends with a warning if some can't be read.
 pub fn packing_list(plan: &Plan, color_names: &[&str]) -> String {
     let totals: Vec<usize> = (0..color_names.len())
         .map(|color| plan.bundles.values().map(|bundle| bundle[color]).sum())
@@ -14,7 +14,15 @@ pub fn packing_list(plan: &Plan, color_names: &[&str]) -> String {
     let mut lines = vec![line("row", color_names)];
     lines.extend(plan.bundles.iter().map(|(row, bundle)| line(row, bundle)));
     lines.push(line("total", &totals));
-    table(&lines) + &warning(plan)
+    table(&lines) + &gaps(plan) + &warning(plan)
+}
+
+fn gaps(plan: &Plan) -> String {
+    if plan.marked_on_gaps == 0 {
+        return String::new();
+    }
+
+    format!("Lettering on gaps: {} of {} pixels.\n", plan.marked_on_gaps, plan.marked_count)
 }
 
 fn warning(plan: &Plan) -> String {

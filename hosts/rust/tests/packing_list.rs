@@ -117,3 +117,21 @@ fn there_is_no_warning_if_all_the_lettering_stands_out() {
     let list = list_for_white_on_yellow(2);
     assert!(list.ends_with("\ntotal          2       3       0\n"), "{list}");
 }
+
+#[test]
+fn lettering_on_gaps_comes_after_the_total_and_before_the_warning() {
+    let plan = Plan {
+        lettering_count: 2,
+        unreadable: vec![0],
+        marked_count: 6700,
+        marked_on_gaps: 492,
+        ..Plan::with_defaults()
+    };
+    let expected = [
+        "row        black",
+        "total          0",
+        "Lettering on gaps: 492 of 6700 pixels.",
+        "Warning: 1 of 2 lettering seats don't stand out.",
+    ];
+    assert_eq!(packing_list(&plan, &COLOR_NAMES[..1]).lines().collect::<Vec<_>>(), expected);
+}
