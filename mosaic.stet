@@ -4,6 +4,7 @@ import ./dealing { Request }
 import ./design { Design, Rgb, Wish }
 import ./gaps
 import ./nearby
+import ./placement
 import ./projection { BadView, Patch, Point, Seat, Stand }
 import ./readability
 

@@ -1,11 +1,11 @@
 // The shape of a rubber band that's stretched around some points, which is their convex hull.
 
-import vectors { Vec2 }
+import vectors { Vec2, vec2 }
 
 pub type Spot = Vec2<F64>
 
 // The corners are in order, and the band turns from x toward y at each one.
-pub type Outline { corners: List<Spot> }
+pub type Outline { pub readonly corners: List<Spot> }
 
 // This is Andrew's monotone chain.
 pub fn Outline.around(spots: [Spot]) -> Outline {
@@ -36,6 +36,23 @@ fn is_corner(before: Spot, spot: Spot, after: Spot) -> Bool {
 
 fn Outline.edges(self) -> List<(Spot, Spot)> {
   List.filled_by(@corners.size, index => (@corners[index], @corners[(index + 1) % @corners.size]))
+}
+
+// One straight part of an outline. `outward` is at right angles to it, and has a length of 1.
+pub data Side { start: Spot, end: Spot, outward: Vec2<F64> }
+
+// Returns how far `spot` is inside the side's line.
+pub fn Side.room_from(self, spot: Spot) -> F64 { @outward.dot(@start - spot) }
+
+// Returns the sides as they are once the outline is multiplied by `stretch`. Their directions are
+// taken first, since stretching the ends of a tiny side would round its direction away.
+pub fn Outline.sides(self, stretch: Vec2<F64>) -> List<Side> {
+  @edges().map(((start, end)) => {
+    along = (end - start).times(stretch)
+    length = along.x.hypot(along.y)
+    outward = vec2(along.y / length, -along.x / length)
+    Side { start: start.times(stretch), end: end.times(stretch), outward }
+  })
 }
 
 // Returns the center of the area, which isn't finite if there's no area.

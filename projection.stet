@@ -154,7 +154,7 @@ fn fit(seen: [Patch], width: F64, height: F64) -> List<Patch>? {
 
   // The outline is found in fractions of the bounds, so that its area can't overflow.
   bounds = bounds_of(seen)
-  size = vec2(bounds.right - bounds.left, bounds.bottom - bounds.top)
+  size = bounds.size()
   center = vec2(bounds.left + bounds.right, bounds.top + bounds.bottom).scale(0.5)
   corners = seen.flat_map(patch => patch.corners())
   outline = Outline.around(corners.map(corner => (corner - center).over(size).map(snapped)))
@@ -180,8 +180,20 @@ fn snapped(fraction: F64) -> F64 {
 
 pub fn Patch.middle(self) -> Spot { vec2(@left / 2.0 + @right / 2.0, @top / 2.0 + @bottom / 2.0) }
 
-fn Patch.corners(self) -> List<Spot> {
+pub fn Patch.size(self) -> Spot { vec2(@right - @left, @bottom - @top) }
+
+pub fn Patch.corners(self) -> List<Spot> {
   [vec2(@left, @top), vec2(@right, @top), vec2(@left, @bottom), vec2(@right, @bottom)]
+}
+
+// Returns the sides of the outline around the patches, in pixels.
+pub fn sides_around(patches: [Patch]) -> List<outline.Side> {
+  require not patches.is_empty()
+
+  // As in `fit`, fractions of the bounds can't overflow.
+  size = bounds_of(patches).size()
+  corners = patches.flat_map(patch => patch.corners())
+  Outline.around(corners.map(corner => corner.over(size))).sides(size)
 }
 
 // Returns the smallest rectangle that holds all of the patches.
@@ -202,6 +214,6 @@ fn Patch.joined(self, other: Patch) -> Patch {
   }
 }
 
-fn Patch.is_finite(self) -> Bool {
+pub fn Patch.is_finite(self) -> Bool {
   (@right - @left).is_finite() and (@bottom - @top).is_finite()
 }

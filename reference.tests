@@ -96,3 +96,37 @@ pub fn marked_on_gaps(design: Design, seats: [Seat], patches: [Patch]) -> Size {
     true
   })
 }
+
+// A slow model of the outline, which never builds it. Its edges are on the lines that join two
+// corners of the patches and have all the other corners on one side. For each marked pixel, this
+// returns how far its furthest corner is past any of those lines, which is under 0 if it's inside.
+pub fn marked_distances_out(design: Design, patches: [Patch]) -> List<F64> {
+  corners = patches.flat_map(patch => corners_of(patch))
+  var edges = List<((F64, F64), (F64, F64))>()
+  for from in corners {
+    for to in corners {
+      // Corners that are only apart by rounding don't give a direction.
+      if (to.0 - from.0).hypot(to.1 - from.1) < 1e-9 { continue }
+      if corners.all(corner => past(corner, from, to) < 1e-10) { edges.push((from, to)) }
+    }
+  }
+
+  marked_pixels(design).map(((left, top)) => {
+    var out = -F64.infinity()
+    for corner in corners_of(Patch { left, top, right: left + 1.0, bottom: top + 1.0 }) {
+      for (from, to) in edges { out = max(out, past(corner, from, to)) }
+    }
+
+    out
+  })
+}
+
+fn corners_of(patch: Patch) -> List<(F64, F64)> {
+  [patch.left, patch.right].flat_map(x => [(x, patch.top), (x, patch.bottom)])
+}
+
+// Returns how far `point` is to one side of the line through the other two.
+fn past(point: (F64, F64), from: (F64, F64), to: (F64, F64)) -> F64 {
+  (across, down) = (to.0 - from.0, to.1 - from.1)
+  ((point.0 - from.0) * down - (point.1 - from.1) * across) / across.hypot(down)
+}
