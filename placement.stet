@@ -3,7 +3,20 @@
 import vectors { vec2 }
 import ./design { Design }
 import ./outline { Outline, Side, Spot }
-import ./projection { BadView, Patch, Point, Stand, tolerance }
+import ./projection { BadView, Coordinate, Patch, Point, Stand, tolerance }
+
+pub type Zoom = F64 where it.is_finite() and it > 0.0, "a zoom must be finite and over 0"
+
+// Puts the picture's point (x, y) on the middle of a seat's card.
+pub data Pin {
+  // An index into the stand's seats. The seat may be blocked.
+  seat: u64,
+  // In pixels from the picture's top left corner. The point may be outside the picture.
+  x: Coordinate,
+  y: Coordinate,
+  // How many times as wide and high the picture is as under the whole placement.
+  zoom: Zoom,
+}
 
 pub type Placement =
   // The picture is centered in the stand's outline, and is as large as fits inside it.
@@ -11,6 +24,24 @@ pub type Placement =
   // The picture is enlarged about the same middle until every card is inside it, or until its
   // lettering touches the outline.
   | full
+  // The picture goes where the pin says.
+  | pinned(Pin)
+
+pub type BadPin =
+  // The stand has no seat at this index.
+  | no_such_seat(u64)
+  // This many marked pixels wouldn't be wholly inside the stand's outline.
+  | lettering_off_stand(Size)
+
+BadPin is Shown {
+  fn text(self) -> Text {
+    match self {
+      :no_such_seat(index) => "the stand has no seat at index {index}"
+      :lettering_off_stand(count) =>
+        "{count.with_noun("marked pixel", "marked pixels")} would be off the stand"
+    }
+  }
+}
 
 pub data Placed {
   // The part of the picture that each seat's card covers, in the order of the stand's seats.
@@ -21,11 +52,12 @@ pub data Placed {
 
 // Returns the patches that a plan would use with this placement.
 export fn place(design: Design, stand: Stand, viewpoint: Point, placement: Placement) -> Placed
-    fails BadView {
+    fails BadView | BadPin {
   whole = projection.project(stand, viewpoint, design.width, design.height)
   match placement {
     :whole => Placed { patches: whole, zoom: 1.0 }
     :full => enlarged(whole, design)
+    :pinned(pin) => pinned(whole, design, pin)
   }
 }
 
@@ -93,6 +125,63 @@ fn outline_of_lettering(design: Design) -> Outline {
   Outline.around(spots)
 }
 
+fn pinned(whole: [Patch], design: Design, pin: Pin) -> Placed fails BadView | BadPin {
+  if whole.is_empty() { fail BadPin.no_such_seat(pin.seat) }
+
+  (point, bounds) = (vec2(pin.x, pin.y), projection.bounds_of(whole))
+  if is_too_extreme(pin.zoom, point, bounds, design) { fail BadView.out_of_scale }
+  if pin.seat >= u64(whole.size) { fail BadPin.no_such_seat(pin.seat) }
+
+  move = Move { anchor: whole[Int(pin.seat)].middle(), point, zoom: pin.zoom }
+  sides = projection.sides_around(whole).map(side => move.side(side))
+  off_stand = marked_off_stand(design, sides, move.patch(bounds))
+  if off_stand > 0 { fail BadPin.lettering_off_stand(off_stand) }
+
+  Placed { patches: whole.map(patch => move.patch(patch)), zoom: pin.zoom }
+}
+
+// Counts the marked pixels that aren't wholly inside the outline that has these sides and bounds.
+fn marked_off_stand(design: Design, sides: [Side], bounds: Patch) -> Size {
+  // The columns of each row that are inside. The bounds stand in for the level sides.
+  var inside = List.filled_by(design.height, row => {
+    is_between = bounds.top - tolerance < F64(row) and F64(row + 1) < bounds.bottom + tolerance
+    Columns { start: 0, end: if is_between { design.width } else { 0 } }
+  })
+
+  // A side can only cut the rows that it passes, so this takes about two steps for each row.
+  for side in sides {
+    first = (min(side.start.y, side.end.y) - 1.0).to_int_clamped(0, design.height)
+    end = (max(side.start.y, side.end.y) + 2.0).to_int_clamped(0, design.height)
+    for row in first..end { inside[row] = inside[row].cut_by(side, row) }
+  }
+
+  var count = 0
+  for row, columns in inside {
+    for column, pixel in design.row(row) {
+      if pixel.is_lettering and not (columns.start <= column < columns.end) { count += 1 }
+    }
+  }
+
+  count
+}
+
+// There are none if `end` isn't after `start`.
+type Columns { start: Size, end: Size }
+
+// Drops the columns whose pixels in this row stick out past the side.
+fn Columns.cut_by(self, side: Side, row: Size) -> Columns {
+  if side.outward.x == 0.0 { return self }
+
+  // A pixel sticks out first at its bottom if the side faces down, and otherwise at its top.
+  y = F64(if side.outward.y > 0.0 { row + 1 } else { row })
+  limit = side.start.x + (side.room_from(vec2(side.start.x, y)) + tolerance) / side.outward.x
+  if side.outward.x > 0.0 {
+    Columns { ..self, end: limit.floor().to_int_clamped(0, @end) }
+  } else {
+    Columns { ..self, start: limit.ceil().to_int_clamped(@start, max(@start, @end)) }
+  }
+}
+
 // Says whether a patch could overflow with `point` anywhere on the stand, or the whole stand would
 // round to nothing beside the picture.
 fn is_too_extreme(zoom: F64, point: Spot, bounds: Patch, design: Design) -> Bool {
@@ -113,4 +202,8 @@ fn Move.spot(self, spot: Spot) -> Spot { @point + (spot - @anchor).map(offset =>
 fn Move.patch(self, patch: Patch) -> Patch {
   (start, end) = (@spot(vec2(patch.left, patch.top)), @spot(vec2(patch.right, patch.bottom)))
   Patch { left: start.x, top: start.y, right: end.x, bottom: end.y }
+}
+
+fn Move.side(self, side: Side) -> Side {
+  Side { ..side, start: @spot(side.start), end: @spot(side.end) }
 }

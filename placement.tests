@@ -86,6 +86,106 @@ test "full copes with a stand that's too many pixels wide to square" {
   expect place(unmarked, stand, level, :full) fails :out_of_scale
 }
 
+fn pin(x: F64, y: F64, seat: u64, zoom: Zoom) -> Placement { :pinned(Pin { seat, x, y, zoom }) }
+
+test "a pinned point falls on the middle of its seat's card" {
+  near = on_the_wall(usual, pin(1.25, 1.25, 0, 2.0))
+  expect near.zoom == 2.0 and is_at(near.patches[0], 1.0, 1.0, 1.5, 1.5)
+
+  small = on_the_wall(usual, pin(2.0, 2.0, 13, 0.5))
+  expect is_at(small.patches[13], 1.0, 1.0, 3.0, 3.0)
+  expect is_at(small.patches[0], -1.0, -1.0, 1.0, 1.0)
+}
+
+test "the pinned seat may be blocked" {
+  var stand = wall(12, 4)
+  stand.seats[0].is_blocked = true
+  placement = pin(1.25, 1.25, 0, 2.0)
+  expect place(usual, stand, eye, placement) == on_the_wall(usual, placement)
+}
+
+test "a pin is refused if it would put lettering off the stand" {
+  expect on_the_wall(usual, pin(1.26, 1.25, 0, 2.0)) fails BadPin.lettering_off_stand(1)
+  expect on_the_wall(usual, pin(2.5, 2.5, 0, 2.0)) fails BadPin.lettering_off_stand(2)
+  expect "{BadPin.lettering_off_stand(2)}" == "2 marked pixels would be off the stand"
+}
+
+test "a pin is refused if there's no such seat" {
+  seat: u64 = each(48, u64.max_value())
+  expect on_the_wall(usual, pin(1.25, 1.25, seat, 2.0)) fails BadPin.no_such_seat(index)
+    and index == seat
+  expect place(usual, wall(0, 0), eye, pin(1.25, 1.25, 0, 2.0)) fails BadPin.no_such_seat(0)
+  expect "{BadPin.no_such_seat(48)}" == "the stand has no seat at index 48"
+}
+
+test "on a leaning stand, it's the slanted edges that decide whether a pin is refused" {
+  placement = pin(1.75, 1.25, 12, 2.0)
+  expect on_the_leaning_stand(["rWrr", "rrWr"], placement) fails BadPin.lettering_off_stand(2)
+
+  full = on_the_leaning_stand(["rrWr", "rWrr"], :full)
+  for seat, patch in on_the_leaning_stand(["rrWr", "rWrr"], placement).patches {
+    expect is_at(full.patches[seat], patch.left, patch.top, patch.right, patch.bottom)
+  }
+}
+
+test "lettering that's out by under a millionth of a placed pixel is inside, on every side" {
+  // The one marked pixel is the only card.
+  (across, down) = each((1.0, 0.0), (-1.0, 0.0), (0.0, 1.0), (0.0, -1.0))
+  design = design_of(["rrr", "rWr", "rrr"])
+  for out in [0.99e-6, 1.01e-6] {
+    placement = pin(1.5 + out * across, 1.5 + out * down, 0, 3.0)
+    if out < 1e-6 {
+      expect place(design, wall(1, 1), origin, placement) succeeds
+    } else {
+      expect place(design, wall(1, 1), origin, placement) fails BadPin.lettering_off_stand(1)
+    }
+  }
+}
+
+test "the millionth is measured straight out from a slanted edge" {
+  // This pin puts a corner of each marked pixel on an edge, and the edges are at 45 degrees.
+  shift = each(1e-6, -1e-6) * F64.sqrt(2.0)
+  design = design_of(["rWrr", "rrWr"])
+  (stand, viewpoint) = (wall(5, 4, lean: 1), Point { ..eye, x: 3.5 })
+  x = 2.0 - 1.0 / 3.0
+  expect place(design, stand, viewpoint, pin(x + 0.99 * shift, 4.0 / 3.0, 12, 1.5)) succeeds
+  expect place(
+    design,
+    stand,
+    viewpoint,
+    pin(x + 1.01 * shift, 4.0 / 3.0, 12, 1.5),
+  ) fails BadPin.lettering_off_stand(1)
+}
+
+test "a bad view or an extreme zoom is reported before a missing seat, or lettering that's off" {
+  seat: u64 = each(0, 48)
+  expect on_the_wall(
+    usual,
+    pin(9.0, 9.0, seat, each(5e-324, 1e-308, 1e17, F64.max_value())),
+  ) fails BadView.out_of_scale
+  expect place(
+    usual,
+    wall(12, 4),
+    Point { ..eye, y: 100.0 },
+    pin(9.0, 9.0, seat, 1.0),
+  ) fails BadView.no_direction
+}
+
+test "a zoom that can be computed with isn't a bad view, however large or small" {
+  expect on_the_wall(usual, pin(2.0, 2.0, 13, each(1e-300, 1e-9))) succeeds
+  expect on_the_wall(unmarked, pin(2.0, 2.0, 13, 1e12)) succeeds
+  expect on_the_wall(usual, pin(1.5, 1.5, 13, 1e12)) fails BadPin.lettering_off_stand(2)
+}
+
+test "a point that's far away takes all of the lettering off the stand" {
+  far = each(1e9, -1e300, F64.max_value())
+  (x, y) = each((far, 2.0), (2.0, far), (far, far))
+  expect on_the_leaning_stand(["rWrr", "rrWr"], pin(x, y, 7, 1.0)) fails BadPin.lettering_off_stand(
+    2
+  )
+  expect on_the_wall(unmarked, pin(x, y, 7, 1.0)) succeeds
+}
+
 // The cards of a grid touch, so rounding leaves many corners just apart, or just off one line. It
 // faces any way, and the viewpoint is the origin.
 fn random_stand(edit rng: random.Rng, is_grid: Bool) -> Stand {
@@ -171,4 +271,50 @@ test "the lettering's outline is the one around all of its pixels" (seed: Int) {
   })
 
   expect outline_of_lettering(design).corners == Outline.around(corners).corners
+}
+
+test "by the slow model, a pin is refused for just the marked pixels that would be off the stand" (
+  seed: Int,
+) {
+  var rng = random.new(seed)
+  is_grid = each(false, true)
+  (stand, design) = (random_stand(edit rng, is_grid), random_design(edit rng))
+  seat = rng.below(stand.seats.size)
+
+  // On a grid, round numbers put many corners right on the outline.
+  (x, y, zoom) = if is_grid {
+    (F64(rng.below(20) - 2) / 2.0, F64(rng.below(20) - 2) / 2.0, F64(1 + rng.below(4)) / 2.0)
+  } else {
+    (11.0 * rng.float() - 1.0, 11.0 * rng.float() - 1.0, 0.02 + 2.0 * rng.float().powi(2))
+  }
+
+  // With no lettering there's nothing to refuse, so this shows where the patches would be.
+  placement = pin(x, y, u64(seat), zoom)
+  placed = place(design_with(design.width, design.pixels.map(_ => false)), stand, origin, placement)
+  whole = projection.project(stand, origin, design.width, design.height)
+  card = whole[seat]
+  expect placed.zoom == zoom
+  expect_moved(
+    placed,
+    whole,
+    ((card.left + card.right) / 2.0, (card.top + card.bottom) / 2.0),
+    (x, y),
+  )
+
+  off_stand = reference.marked_distances_out(design, placed.patches).count(out => out >= 1e-6)
+  if off_stand == 0 {
+    expect place(design, stand, origin, placement) == placed
+  } else {
+    expect place(design, stand, origin, placement) fails BadPin.lettering_off_stand(count)
+      and count == off_stand
+  }
+}
+
+test "any placement on any stand gets finite patches or a refusal" (
+  stand: Stand,
+  viewpoint: Point,
+  placement: Placement,
+) {
+  placed = place(each(usual, unmarked), stand, viewpoint, placement) catch _ { return }
+  expect placed.zoom.is_finite() and placed.patches.all(patch => patch.is_finite())
 }

@@ -38,7 +38,7 @@ pub type BadView =
   | no_direction
   // The seat at this index isn't in front of someone who faces the middle of the stand.
   | seat_out_of_view(Size)
-  // The sizes and distances are too large or too small to compute with.
+  // The sizes and distances, or the zoom, are too large or too small to compute with.
   | out_of_scale
 
 BadView is Shown {
