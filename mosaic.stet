@@ -4,7 +4,7 @@ import ./dealing { Request }
 import ./design { Design, Rgb, Wish }
 import ./gaps
 import ./nearby
-import ./placement
+import ./placement { BadPin, Placed, Placement, place }
 import ./projection { BadView, Patch, Point, Seat, Stand }
 import ./readability
 
@@ -21,6 +21,8 @@ pub data Plan {
   // The seats in the lettering that don't stand out, as indexes into the stand's seats, in rising
   // order. Each one's card is too like that of the nearest usable seat outside the lettering.
   unreadable: List<Size> = [],
+  // How many times as wide and high the picture is as under the whole placement.
+  zoom: F64 = 1.0,
   // How many of the design's pixels are marked as lettering.
   marked_count: Size = 0,
   // How many of those have their middles in no usable seat's patch. It's seldom 0 on a real stand,
@@ -36,10 +38,24 @@ TooFewCards is Shown {
   }
 }
 
-// Replaces `plan` with the one that best shows `design` to someone at `viewpoint`, using only the
-// cards in `stock`. If it fails, `plan` is left as it was.
+// Does what `fill_placed` does with the whole placement.
 export fn fill(edit plan: Plan, design: Design, stand: Stand, viewpoint: Point, stock: [Supply])
     fails TooFewCards | BadView {
+  fill_placed(edit plan, design, stand, viewpoint, stock, :whole) catch BadPin(_) {
+    panic("the whole placement has no pin")
+  }
+}
+
+// Replaces `plan` with the one that best shows `design` to someone at `viewpoint`, using only the
+// cards in `stock`. If it fails, `plan` is left as it was.
+export fn fill_placed(
+  edit plan: Plan,
+  design: Design,
+  stand: Stand,
+  viewpoint: Point,
+  stock: [Supply],
+  placement: Placement,
+) fails TooFewCards | BadView | BadPin {
   // **One card each.**
   claim if succeeds {
     plan.cards.size == stand.seats.size and every index, seat in stand.seats {
@@ -58,15 +74,15 @@ export fn fill(edit plan: Plan, design: Design, stand: Stand, viewpoint: Point, 
 
   // **Lettering first.**
   claim if succeeds
-      and projection.project(stand, viewpoint, design.width, design.height) returns projected
-      and requests_of(design, stand.seats, projected, stock) returns asked {
+      and place(design, stand, viewpoint, placement) returns projected
+      and requests_of(design, stand.seats, projected.patches, stock) returns asked {
     dealing.is_lettering_first(asked, stock.map(supply => Size(supply.count)), plan.cards)
   }
 
   // **Where it matters most.**
   claim if succeeds
-      and projection.project(stand, viewpoint, design.width, design.height) returns projected
-      and requests_of(design, stand.seats, projected, stock) returns asked {
+      and place(design, stand, viewpoint, placement) returns projected
+      and requests_of(design, stand.seats, projected.patches, stock) returns asked {
     dealing.is_best(asked, stock.map(supply => Size(supply.count)), plan.cards)
   }
 
@@ -76,18 +92,17 @@ export fn fill(edit plan: Plan, design: Design, stand: Stand, viewpoint: Point, 
   }
 
   // **The number of seats in the lettering.**
-  claim if succeeds
-      and projection.project(stand, viewpoint, design.width, design.height) returns projected {
+  claim if succeeds and place(design, stand, viewpoint, placement) returns projected {
     plan.lettering_count == range_list(0, stand.seats.size).count(seat => {
-      not stand.seats[seat].is_blocked and design.is_lettering_under(projected[seat])
+      not stand.seats[seat].is_blocked and design.is_lettering_under(projected.patches[seat])
     })
   }
 
   // **Every unreadable seat, and no other.**
   claim if succeeds
-      and projection.project(stand, viewpoint, design.width, design.height) returns projected
-      and requests_of(design, stand.seats, projected, stock) returns asked
-      and nearby.places_of(projected) returns places {
+      and place(design, stand, viewpoint, placement) returns projected
+      and requests_of(design, stand.seats, projected.patches, stock) returns asked
+      and nearby.places_of(projected.patches) returns places {
     shades = stock.map(supply => supply.color.shade())
     readability.is_list_for(plan.unreadable, asked, places, plan.cards, shades)
   }
@@ -101,17 +116,15 @@ export fn fill(edit plan: Plan, design: Design, stand: Stand, viewpoint: Point, 
       and short.owned == stock.sum(supply => supply.count)
   }
 
-  // **No other refusal.** With enough cards, it fails only for a view that `project` refuses.
-  claim if not (fails TooFewCards) {
-    fails == (projection.project(stand, viewpoint, design.width, design.height) fails)
-  }
+  // **No other refusal.** With enough cards, it fails only if `place` does.
+  claim if not (fails TooFewCards) { fails == (place(design, stand, viewpoint, placement) fails) }
 
   counts = stock.map(supply => Size(supply.count))
   needed = stand.seats.count(seat => not seat.is_blocked)
   owned = counts.sum()
   if owned < needed { fail TooFewCards { needed, owned } }
 
-  patches = projection.project(stand, viewpoint, design.width, design.height)
+  Placed { patches, zoom } = place(design, stand, viewpoint, placement)
   requests = requests_of(design, stand.seats, patches, stock)
   cards = dealing.deal(requests, counts)
   bundles = bundles_of(stand.seats, cards, stock.size)
@@ -120,7 +133,7 @@ export fn fill(edit plan: Plan, design: Design, stand: Stand, viewpoint: Point, 
   unreadable = readability.unreadable_seats(requests, nearby.places_of(patches), cards, palette)
   marked_count = design.pixels.count(pixel => pixel.is_lettering)
   marked_on_gaps = gaps.marked_on_gaps(design, stand.seats, patches)
-  plan = Plan { cards, bundles, lettering_count, unreadable, marked_count, marked_on_gaps }
+  plan = Plan { cards, bundles, lettering_count, unreadable, zoom, marked_count, marked_on_gaps }
 }
 
 fn requests_of(design: Design, seats: [Seat], patches: [Patch], stock: [Supply]) -> List<Request> {

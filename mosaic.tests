@@ -1,6 +1,7 @@
 import random
 import ./design { Pixel }
-import ./projection { Card }
+import ./placement { Pin }
+import ./projection { Card, Coordinate }
 import ./reference
 
 const black = Rgb { red: 0, green: 0, blue: 0 }
@@ -473,4 +474,142 @@ test "a plan counts the marked pixels, and those that fall on a stairway" {
 
   wider = plan_seen_from(3.0, 0.0, ["WWW"], stand)
   expect wider.marked_count == 3 and wider.marked_on_gaps == 1
+}
+
+// The tests of placements share a stand of 4 rows of 12, its viewpoint, a design and a stock.
+fn long_stand(blocked: [Size] = []) -> Stand {
+  var stand = stand_of(List.filled(4, List.filled_by(12, place => F64(place))))
+  for seat in blocked { stand.seats[seat].is_blocked = true }
+  stand
+}
+
+const opposite = Point { x: 5.5, y: 0.0, z: 1.5 }
+const word = design_of(["rrrr", "rWwr", "wrWr", "rrrr"])
+const plenty = stock_of([50, 50, 50])
+
+fn pin(x: F64, y: F64, seat: u64, zoom: F64) -> Placement { :pinned(Pin { seat, x, y, zoom }) }
+
+fn placed_plan(
+  placement: Placement,
+  design: Design = word,
+  stock: [Supply] = plenty,
+  blocked: [Size] = [],
+) -> Plan {
+  var plan = Plan {}
+  fill_placed(edit plan, design, long_stand(blocked), opposite, stock, placement)
+  plan
+}
+
+test "before any planning, the zoom is 1 and no pixel is counted" {
+  plan = Plan {}
+  expect plan.zoom == 1.0 and plan.marked_count == 0 and plan.marked_on_gaps == 0
+}
+
+test "whole is what a call that names no placement gives" {
+  plan = placed_plan(:whole)
+  expect drawn(plan, 12) == ["bbbbrrrrbbbb", "bbbbrwwrbbbb", "bbbbwrwrbbbb", "bbbbrrrrbbbb"]
+  expect plan.zoom == 1.0 and plan.marked_count == 2 and plan.marked_on_gaps == 0
+  expect plan.lettering_count == 2
+
+  var unnamed = placed_plan(:full, blocked: [4, 5, 16, 17])
+  fill(edit unnamed, word, long_stand(), opposite, plenty)
+  expect unnamed == plan
+}
+
+test "full shows the picture as large as its lettering allows" {
+  plan = placed_plan(:full)
+  expect drawn(plan, 12) == ["bbrrwwwwrrbb", "bbrrwwwwrrbb", "bbwwrrwwrrbb", "bbwwrrwwrrbb"]
+  expect (plan.zoom - 2.0).abs() < 1e-9 and plan.lettering_count == 8
+
+  plain = placed_plan(:full, design_of(["rrrr", "rwwr", "wrwr", "rrrr"]))
+  expect drawn(plain, 12) == ["rrrwwwwwwrrr", "rrrwwwwwwrrr", "wwwrrrwwwrrr", "wwwrrrwwwrrr"]
+  expect (plain.zoom - 3.0).abs() < 1e-9
+
+  cornered = placed_plan(:full, design_of(["Rrrr", "rWwr", "wrWr", "rrrr"]))
+  expect cornered.zoom == 1.0 and cornered.cards == placed_plan(:whole).cards
+}
+
+test "a pinned picture's lettering gets a scarce color first" {
+  plan = placed_plan(pin(1.25, 1.25, 0, 2.0))
+  expect drawn(plan, 12) == ["wwwwrrbbbbbb", "wwwwrrbbbbbb", "rrwwrrbbbbbb", "rrwwrrbbbbbb"]
+
+  short = placed_plan(pin(1.25, 1.25, 0, 2.0), stock: stock_of([50, 8, 50]))
+  expect drawn(short, 12) == ["wwrrrrbbbbbb", "wwrrrrbbbbbb", "rrwwrrbbbbbb", "rrwwrrbbbbbb"]
+  expect short.unreadable == []
+}
+
+test "a refused pin leaves the plan as it was, and too few cards are reported first" {
+  before = placed_plan(pin(1.25, 1.25, 0, 2.0))
+  var plan = copy before
+  (placement, reason) = each(
+    (pin(1.26, 1.25, 0, 2.0), BadPin.lettering_off_stand(1)),
+    (pin(2.5, 2.5, 0, 2.0), BadPin.lettering_off_stand(2)),
+    (pin(1.25, 1.25, 48, 2.0), BadPin.no_such_seat(48)),
+  )
+
+  stand = long_stand()
+  expect fill_placed(edit plan, word, stand, opposite, plenty, placement) fails BadPin(found)
+    and found == reason
+  expect plan == before and plan.zoom == 2.0
+
+  few = stock_of([15, 16, 16])
+  expect fill_placed(edit plan, word, stand, opposite, few, placement) fails TooFewCards { .. }
+  expect plan == before
+}
+
+test "blocked seats leave gaps under the lettering, but don't move it" {
+  // The first marked pixel's middle is on a corner of seat 17's patch.
+  on_gaps = each(0, 1)
+  blocked: List<Size> = if on_gaps == 0 { [4, 5, 16] } else { [4, 5, 16, 17] }
+  plan = placed_plan(:full, blocked: blocked)
+  expect plan.marked_count == 2 and plan.marked_on_gaps == on_gaps
+  expect place(word, long_stand(blocked), opposite, :full)
+    == place(word, long_stand(), opposite, :full)
+}
+
+test "a pin can take the lettering off a stairway" {
+  var plan = Plan {}
+  stand = stand_of([[0.0, 1.0, 2.0, 4.0, 5.0, 6.0]])
+  eye = Point { x: 3.0, y: 0.0, z: 0.0 }
+  fill_placed(edit plan, design_of(["rWr"]), stand, eye, plenty, pin(1.5, 0.5, 1, 1.0))
+  expect drawn(plan, 6) == ["rwrbbb"]
+  expect plan.marked_count == 1 and plan.marked_on_gaps == 0
+}
+
+test "with no seats, all of the lettering is on gaps, and there's nothing to pin it to" {
+  var plan = placed_plan(:full)
+  fill_placed(edit plan, word, wall(0, 0), opposite, plenty, each(:whole, :full))
+  expect plan == Plan { zoom: 1.0, marked_count: 2, marked_on_gaps: 2 }
+  expect fill_placed(
+    edit plan,
+    word,
+    wall(0, 0),
+    opposite,
+    plenty,
+    pin(1.0, 1.0, 0, 1.0),
+  ) fails BadPin.no_such_seat(0)
+}
+
+test "any pin gets a plan or a refusal, and never a panic" (
+  x: Coordinate,
+  y: Coordinate,
+  power: i16,
+  seat: u8,
+) {
+  zoom = F64.pow(2.0, F64(power % 1024))
+  var plan = Plan {}
+  design = each(word, design_of(["rw", "bo"]))
+  fill_placed(
+    edit plan,
+    design,
+    long_stand(),
+    opposite,
+    plenty,
+    pin(x, y, seat % 50, zoom),
+  ) catch _ {
+    expect plan == Plan {}
+    return
+  }
+
+  expect plan.cards.size == 48 and plan.zoom == zoom
 }
