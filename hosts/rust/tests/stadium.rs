@@ -2,7 +2,9 @@
 
 use std::f64::consts::TAU;
 use std::time::{Duration, Instant};
-use stet_mosaic::{fill, Card, Design, Pixel, Plan, Point, Rgb, Seat, Stand, Supply};
+use stet_mosaic::{
+    fill, fill_placed, Card, Design, Pin, Pixel, Placement, Plan, Point, Rgb, Seat, Stand, Supply,
+};
 
 const ROWS: usize = 200;
 const SEATS_PER_ROW: usize = 600;
@@ -101,6 +103,57 @@ fn finding_the_unreadable_seats_adds_little_time() {
 
             // The aim is a second. This leaves room for a busy machine, but not for trying each pair.
             assert!(time < 10 * plain + Duration::from_secs(5), "{time:?} for {columns:?}");
+        }
+    }
+}
+
+/// Every seat is on the outline, and each card covers much of the picture.
+fn ring_of_huge_cards() -> Stand {
+    let mut stand = stand();
+    let count = stand.seats.len() as f64;
+    for (index, seat) in stand.seats.iter_mut().enumerate() {
+        let (sin, cos) = (TAU * index as f64 / count).sin_cos();
+        seat.position = Point { x: 150.0 + 100.0 * cos, y: 0.0, z: 100.0 * sin };
+    }
+
+    Stand { card: Card { width: 150.0, height: 150.0, lift: 0.0 }, ..stand }
+}
+
+/// A black picture of 8 megapixels. Its lettering is an oval, which has many corners.
+fn oval(width: usize, radius: f64) -> Design {
+    let (color, height) = (Rgb { red: 0, green: 0, blue: 0 }, (8 << 20) / width);
+    let from_middle = |at: usize, size: usize| (at as f64 + 0.5) / size as f64 - 0.5;
+    let pixels = (0..width * height).map(|at| {
+        let (x, y) = (from_middle(at % width, width), from_middle(at / width, height));
+        Pixel { color, is_lettering: x * x + y * y < radius * radius }
+    });
+
+    Design { width, height, pixels: pixels.collect(), backdrop: color }
+}
+
+#[test]
+fn a_placement_adds_little_time_however_many_pixels_are_marked() {
+    let viewpoint = Point { x: 150.0, y: -200.0, z: 0.0 };
+    for (stand, seat) in [(stand(), 60_300), (ring_of_huge_cards(), 0)] {
+        let (_, plain) = plan_in_black(&stand, |_| false);
+        for (width, radius) in [(4096, 0.45), (4096, 1.0), (1, 0.45), (8 << 20, 0.45)] {
+            let design = oval(width, radius);
+            let marked = design.pixels.iter().filter(|pixel| pixel.is_lettering).count();
+            let stock = [Supply { color: design.backdrop, count: stand.seats.len() as u32 }];
+            let (x, y) = (design.width as f64 / 2.0, design.height as f64 / 2.0);
+            let pinned = Placement::Pinned(Pin { seat, x, y, zoom: 0.4 });
+            for placement in [Placement::Whole, Placement::Full, pinned] {
+                let mut plan = Plan::with_defaults();
+                let start = Instant::now();
+                fill_placed(&mut plan, &design, &stand, &viewpoint, &stock, &placement).unwrap();
+                let time = start.elapsed();
+                println!("{placement:?}, {width} wide, took {time:.2?}, and plain {plain:.2?}");
+                assert_eq!(plan.marked_count, marked);
+
+                // The aim is a second. This leaves room for a busy machine, but not for trying each
+                // pixel against each card or each side of the outline.
+                assert!(time < 10 * plain + Duration::from_secs(5), "{time:?} for {placement:?}");
+            }
         }
     }
 }
