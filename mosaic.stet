@@ -1,5 +1,7 @@
 // Plans a picture that's made of cards held up in a stadium's stand.
 
+part proofs/mosaic
+
 import ./dealing { Request }
 import ./design { Design, Rgb, Wish }
 import ./gaps
@@ -107,6 +109,12 @@ export fn fill_placed(
     readability.is_list_for(plan.unreadable, asked, places, plan.cards, shades)
   }
 
+  // **The zoom, and the marked pixels.**
+  claim if succeeds and place(design, stand, viewpoint, placement) returns projected {
+    identical(plan.zoom, projected.zoom)
+      and plan.marked_count == design.pixels.count(pixel => pixel.is_lettering)
+  }
+
   // **Untouched.** Too few cards are always refused, and enough are never refused as too few.
   claim if fails { identical(plan, old plan) }
   claim (fails TooFewCards)
@@ -118,6 +126,14 @@ export fn fill_placed(
 
   // **No other refusal.** With enough cards, it fails only if `place` does.
   claim if not (fails TooFewCards) { fails == (place(design, stand, viewpoint, placement) fails) }
+
+  claim if fails BadView(reason) {
+    place(design, stand, viewpoint, placement) fails BadView(given) and given == reason
+  }
+
+  claim if fails BadPin(reason) {
+    place(design, stand, viewpoint, placement) fails BadPin(given) and given == reason
+  }
 
   counts = stock.map(supply => Size(supply.count))
   needed = stand.seats.count(seat => not seat.is_blocked)

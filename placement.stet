@@ -53,12 +53,54 @@ pub data Placed {
 // Returns the patches that a plan would use with this placement.
 export fn place(design: Design, stand: Stand, viewpoint: Point, placement: Placement) -> Placed
     fails BadView | BadPin {
+  claim if succeeds { result.patches.size == stand.seats.size }
+  claim never panics
+  claim terminates
+
+  // **Whole** is what `project` gives, and a view that it refuses is refused under any placement.
+  claim if projection.project(stand, viewpoint, design.width, design.height) returns projected {
+    if placement is :whole {
+      succeeds and identical(result.patches, projected) and result.zoom == 1.0
+    }
+  } else {
+    fails BadView
+  }
+
+  // **Only a pin** is refused for its seat or its lettering, and a seat that's there isn't missing.
+  claim if placement is :pinned(pin) {
+    (if succeeds { pin.seat < stand.seats.size and result.zoom == pin.zoom })
+      and (if fails BadPin.no_such_seat(index) { index == pin.seat and index >= stand.seats.size })
+      and (if fails BadPin.lettering_off_stand(count) { count > 0 and pin.seat < stand.seats.size })
+  } else {
+    never (fails BadPin)
+  }
+
   whole = projection.project(stand, viewpoint, design.width, design.height)
   match placement {
     :whole => Placed { patches: whole, zoom: 1.0 }
     :full => enlarged(whole, design)
     :pinned(pin) => pinned(whole, design, pin)
   }
+}
+
+// Blocking seats or renaming rows never moves the picture, and doesn't decide whether it's refused.
+pub proof fn only_positions_matter(
+  design: Design,
+  a: Stand,
+  b: Stand,
+  viewpoint: Point,
+  placement: Placement,
+) {
+  require identical(a.card, b.card), a.seats.size == b.seats.size
+  require every index, seat in a.seats { identical(seat.position, b.seats[index].position) }
+  claim (place(design, a, viewpoint, placement) fails)
+    == (place(design, b, viewpoint, placement) fails)
+  claim if place(design, a, viewpoint, placement) returns first
+      and place(design, b, viewpoint, placement) returns second {
+    identical(first, second)
+  }
+
+  projection.only_positions_matter(a, b, viewpoint, design.width, design.height)
 }
 
 // Here and below, `whole` is the patches under the whole placement.
