@@ -113,6 +113,7 @@ export fn fill_placed(
   claim if succeeds and place(design, stand, viewpoint, placement) returns projected {
     identical(plan.zoom, projected.zoom)
       and plan.marked_count == design.pixels.count(pixel => pixel.is_lettering)
+      and plan.marked_on_gaps == gaps.count_on_gaps(design, stand.seats, projected.patches)
   }
 
   // **Untouched.** Too few cards are always refused, and enough are never refused as too few.
