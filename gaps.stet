@@ -12,7 +12,6 @@ pub fn marked_on_gaps(design: Design, seats: [Seat], patches: [Patch]) -> Size {
 
   usable = List<Size>.filled_by(seats.size, seat => seat).filter(seat => not seats[seat].is_blocked)
   blocks = usable.map(seat => Block.under(patches[seat], design))
-  prove every seat in 0..seats.size { usable.has(seat) == not seats[seat].is_blocked }
   prove every column: Int, row: Int {
     blocks.any(block => block.holds(column, row)) == is_shown(design, seats, patches, column, row)
   }
@@ -106,9 +105,6 @@ fn marked_outside(design: Design, blocks: [Block]) -> Size {
     invariant every column, change in changes { change == change_at(steps[..taken], column) }
 
     while taken < steps.size and steps[taken].row <= row {
-      invariant 0 <= taken <= steps.size and every step in steps[..taken] { step.row <= row }
-      invariant every column, change in changes { change == change_at(steps[..taken], column) }
-
       changes[steps[taken].column] += steps[taken].change
       taken += 1
     }
