@@ -72,7 +72,7 @@ export fn place(design: Design, stand: Stand, viewpoint: Point, placement: Place
       and (if fails BadPin.no_such_seat(index) { index == pin.seat and index >= stand.seats.size })
       and (if fails BadPin.lettering_off_stand(count) { count > 0 and pin.seat < stand.seats.size })
   } else {
-    never (fails BadPin)
+    succeeds or fails BadView
   }
 
   whole = projection.project(stand, viewpoint, design.width, design.height)
