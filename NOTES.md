@@ -29,6 +29,7 @@ None.
 - Seats with the same `row` text share a bundle. A row whose seats are all blocked has a bundle of zeros.
 - In the sample caller's packing list, a column is 8 characters wide, or wider if its names or counts need it. An accented letter is one character, even if its accent is a separate code point.
 - The millionth of a pixel that counts as inside is a pixel of the placed picture, and is measured straight out from each edge. Full doesn't use it to grow: it stops where the lettering touches the outline.
+- A stand that's within a billionth of its size of looking like a rectangle is fitted as one under Whole. So a picture that's over 1,000 pixels across can be out of such a stand by a few millionths of a pixel. Whole's patches mustn't change, so this counts as rounding in rules 8 and 12.
 - If Full would enlarge the picture by under a millionth of a pixel, it gives exactly what Whole does.
 - A zoom is too extreme if a patch could overflow, whichever seat is pinned, or if the whole stand's width or height would round to nothing beside the picture's. That goes for a zoom that Full arrives at too. A point that's merely far away isn't a bad view.
 - A new plan doesn't depend on the old one, and the same input always gives the same plan.

@@ -1,5 +1,5 @@
 # Card mosaics for the stands
-A library for Rust programs that plans a giant picture made of cards held overhead. Give it a design, the seats' positions, a viewpoint and the club's stock of each color. It works out which part of the picture each seat covers from that viewpoint, and fills in each seat's card and each row's bundle. The plan also says which seats in the lettering won't stand out.
+A library for Rust programs that plans a giant picture made of cards held overhead. Give it a design, the seats' positions, a viewpoint and the club's stock of each color. It works out which part of the picture each seat covers from that viewpoint, and fills in each seat's card and each row's bundle. You can choose where on the stand the picture goes. The plan also says which seats in the lettering won't stand out, and how much of the lettering falls on gaps.
 
 Lettering gets its colors first. After that, a scarce color goes where its replacement would look worst, and a shortage in a flat area is spread thinly over it.
 
@@ -9,7 +9,7 @@ This builds the crate, prints the packing list for a sample stand of 8,000 seats
 stet build --lib rust mosaic.stet -o dist/rust
 cargo run --manifest-path hosts/rust/Cargo.toml -- dist/preview.svg
 ```
-The list ends with a warning if some of the lettering can't be read. The caller is in hosts/rust, and test/hosts.sh runs its tests.
+After its total, the list says how much of the lettering is on gaps, if any is. It ends with a warning if some of the lettering can't be read. The caller is in hosts/rust, and test/hosts.sh runs its tests.
 
 ## Use it
 Add `stet_mosaic = { path = "dist/rust" }` to your dependencies, with the path to that folder.
@@ -44,50 +44,93 @@ fn main() -> Result<(), Box<dyn std::error::Error>> {
 }
 ```
 - The stand's outline is the shape of a rubber band around all the whole cards, as seen from the viewpoint. Blocked seats count, so blocking one never moves the picture.
-- The picture's middle is at the center of the outline's area, where that shape would balance. The picture is upright, in proportion, and as large as it can be with all four corners inside the outline or on it. Seats outside it show the `backdrop`. To move or shrink it, add margins to the artwork.
-- Whatever falls on a gap inside the outline is lost, such as on a stairway, a blocked seat or a hollow in the stand's edge. The picture isn't moved to avoid gaps, so look at the preview.
+- `fill` shows the whole picture. Its middle is at the center of the outline's area, where that shape would balance. The picture is upright, in proportion, and as large as it can be with all four corners inside the outline or on it. Seats outside it show the `backdrop`. To enlarge, move or shrink it, choose a placement, as below.
+- Whatever falls on a gap inside the outline is lost, such as on a stairway, a blocked seat or a hollow in the stand's edge. The picture isn't moved to avoid gaps, so look at the preview, and at `plan.marked_on_gaps`.
 - Lettering can vanish into its ground, so check `plan.unreadable`. It lists the seats that don't stand out, by their indexes in the stand, in rising order. `plan.lettering_count` is the number of usable seats in the lettering. Whether to buy cards or recolor the word is up to you.
   - A usable seat in the lettering is unreadable if its card is under 1,000 steps from the card of its ground seat, whether because of a shortage, the stock or the artwork. Black to white is 10,000 steps.
   - Its ground seat is the nearest usable seat that isn't in the lettering, in any row, even one that shows the backdrop. That's measured between the middles of their patches, and any one of several that tie may be used. With no such seat, nothing is unreadable.
 - `fill` fails with `TooFewCards`, or with `BadView` if some seat isn't in front of a viewer who faces the middle of the stand. Malformed input, such as a position that isn't finite, is rejected as a `CallError`.
 - `project` returns the rectangle of the picture that each seat covers, for drawing a preview.
+- To build a `Plan` yourself, end it with `..Plan::with_defaults()`. Plans compare with `==`, but can't be hashed or sorted, since the zoom is a float.
 
-For 120,000 seats and an 8-megapixel photograph, with no card to spare, it took 0.5 s with 8 colors, and 2 s and 250 MB with 32. With 120 colors it took 15 s and 1.1 GB. A stock that has dozens of tones of one hue takes a few times as long. Finding the unreadable seats adds under 0.1 s, or about a second for a contrived stand whose ground is a ring around tightly packed lettering.
+## Choose where the picture goes
+`fill_placed` is `fill` with a placement. `place` gives the same patches and zoom with no stock, for a preview. A zoom is the picture's size compared with Whole's, so at 2 it's twice as wide and high. These lines go on from the example above.
+```rust
+use stet_mosaic::{fill_placed, place, Pin, Placement};
+
+// Whole is what `fill` and `project` give.
+fill_placed(&mut plan, &design, &stand, &viewpoint, &stock, &Placement::Whole)?;
+assert_eq!(plan.zoom, 1.0);
+
+// Full enlarges the picture as far as it's useful and the lettering allows.
+fill_placed(&mut plan, &design, &stand, &viewpoint, &stock, &Placement::Full)?;
+println!("zoom {:.2}, {} of {} on gaps", plan.zoom, plan.marked_on_gaps, plan.marked_count);
+
+// This puts the middle of the marked pixel on the first seat, and draws the picture a bit smaller.
+let pinned = Placement::Pinned(Pin { seat: 0, x: 1.5, y: 0.5, zoom: 0.9 });
+fill_placed(&mut plan, &design, &stand, &viewpoint, &stock, &pinned)?;
+assert_eq!(plan.cards, [Some(0), Some(1)]);
+
+let preview = place(&design, &stand, &viewpoint, &pinned)?;
+assert!(preview.patches[0].left < 1.0 && preview.patches[0].right > 2.0);
+```
+- **Full** enlarges the picture about Whole's middle, and lets its edges fall off the stand. It stops as soon as every whole card, blocked or not, is inside the picture, or sooner if any part of a marked pixel would leave the outline. A marked pixel is one whose `is_lettering` is true.
+- **Pinned** puts a point of the picture on the middle of a seat's card. The point is in pixels from the top left corner, and may be fractional or outside the picture. The seat may be blocked, and the zoom may be under 1.
+- To compare placements, read the plan's `zoom`, `marked_count` and `marked_on_gaps`. A marked pixel is on a gap if its middle is in no usable seat's patch. Stairways, hollows, blocked seats and the slits between cards all count, so **this is seldom 0 on a real stand.** Gaps never move the picture or cause a refusal.
+- An edge counts as inside, for both the outline and a patch, and so does anything that's out by under a millionth of a pixel.
+- With no seats, Whole and Full give no cards and a zoom of 1.
+
+A point that isn't finite, or a zoom that isn't finite and over 0, is rejected as a `CallError`. Otherwise a refusal is the first of these that applies, and `place` gives the same ones apart from the first.
+1. `TooFewCards`.
+2. `BadView`. A zoom that's too extreme to compute with is `BadView::OutOfScale`.
+3. `BadPin::NoSuchSeat`, with the pinned index.
+4. `BadPin::LetteringOffStand`, with the number of marked pixels that aren't wholly inside the outline.
+
+## Speed
+For 120,000 seats and an 8-megapixel photograph, with no card to spare, it took 0.5 s with 8 colors, and 2 s and 250 MB with 32. With 120 colors it took 15 s and 1.1 GB. A stock that has dozens of tones of one hue takes a few times as long. Finding the unreadable seats adds under 0.1 s, or about a second for a contrived stand whose ground is a ring around tightly packed lettering. A placement and its counts add under 0.1 s, however many pixels are marked, or 0.2 s for a pinned picture that's one pixel wide.
 
 ## Limits
 - **A thin stroke may be lost,** since a seat is in the lettering only when most of its card is. `plan.unreadable` doesn't report that. Draw strokes at least as wide as the distance from one seat to the next.
 - **Cards are taken not to hide each other,** since the input says nothing of roofs or overhangs. A seat that can't be seen may get a scarce color, or be a ground seat, like any other. Block the seats that can't be seen.
 
 ## What's proved
-For every call of `fill` that returns:
+`fill` gives the same plan or failure as `fill_placed` with Whole. For every call of either that returns:
 - Every usable seat gets exactly one card, and a blocked seat gets none.
 - No color is used more often than its stock allows.
-- Each seat is read at the middles of 5 by 5 cells of the patch that `project` gives it. It's in the lettering exactly when 13 or more of those points are marked. A point outside the picture is the backdrop, and isn't marked.
+- Each seat is read at the middles of 5 by 5 cells of the patch that `place` gives it. It's in the lettering exactly when 13 or more of those points are marked. A point outside the picture is the backdrop, and isn't marked.
 - A color's score at a seat is its mean distance from the marked points if the seat is in the lettering, and otherwise from the unmarked ones. Distances are in whole steps, and the mean is rounded down.
 - If a color would score better at a seat in the lettering than the one it got, all the cards of that color are in the lettering already.
 - No other plan within the stock has a lower total penalty for the lettering, or the same and a lower one for the background. A seat's penalty is its score plus 1/40,000 of that score's square, rounded down to a quarter of a step.
 - Each row has a bundle, which counts exactly its seats' cards.
 - `lettering_count` is the number of usable seats in the lettering.
 - `unreadable` lists every unreadable seat and no other, in rising order, each once. Where several seats tie to be a ground seat, it agrees with one of them.
-- It fails with `TooFewCards` exactly when there are fewer cards than usable seats, and gives both numbers. With enough cards, it fails exactly when `project` refuses the view. After any failure, the whole plan is as it was.
+- `zoom` is the one that `place` gives, and `marked_count` is the number of marked pixels.
+- `marked_on_gaps` is the number of marked pixels that no usable seat's patch covers. Working out which columns and rows one patch covers is only tested.
+- It fails with `TooFewCards` exactly when there are fewer cards than usable seats, and gives both numbers. With enough cards, it fails exactly when `place` does, and for the same reason. After any failure, the whole plan is as it was.
 
-For every call of `project`:
-- Blocking seats or renaming rows changes no patch, and doesn't decide whether the view is refused.
+For every call of `project` or `place`:
+- Blocking seats or renaming rows changes no patch, and doesn't decide whether the call is refused.
 - It finishes without a panic, unless memory runs out, and gives one patch for each seat or a refusal.
+
+For every call of `place`:
+- Whole gives exactly what `project` does, with a zoom of 1. A view that `project` refuses is a `BadView` under every placement.
+- Only Pinned is refused with `BadPin`. It's accepted only if its seat exists, and then has the zoom that was asked for. `NoSuchSeat` is only given for an index past the last seat, and names that index.
 
 These proofs take three things as given: where each patch is, where its middle is, and where each color lies in Oklab. Those are only tested. They don't say that lettering with no unreadable seats can be read, because of the limits above.
 
 ## What's only tested
 - The conversion of a color to Oklab, against published values and a second version of the formulas.
 - The projection, and when a viewpoint is refused. Generated stands are compared with a slow model of the view.
-- Where the picture goes: that it's centered in the outline, and as large as fits inside it. This is tried on generated stands, with a slow model of the outline.
+- Where the picture goes under Whole: that it's centered in the outline, and as large as fits inside it. This is tried on generated stands, with a slow model of the outline.
+- Where it goes under Full and Pinned: where Full stops, where a pinned point falls, that no marked pixel leaves the outline, and how many would. This too is tried on generated stands, with a slow model.
+- Which zooms are too extreme, and that they're reported before a missing seat.
 - The middles of the patches, which decide the ground seats. Generated stands are compared with a slow model that measures every pair.
 - That in tones of one hue, a shortage never gives a plainly darker seat a plainly lighter card, except to favor the lettering.
 - The even spread of a shortage, on generated stands with cards of many sizes.
 - That a new plan doesn't depend on the old one.
-- That `fill` finishes, and doesn't panic.
-- The Rust caller, with its packing list's columns and warning.
+- That `fill` and `fill_placed` finish, and don't panic.
+- The Rust caller, with its packing list's columns, its line about gaps and its warning.
 
 ## What's checked as it runs
-- Input from Rust: that positions are finite, sizes are over 0, and a design has all of its pixels.
-- The indexes and arithmetic in `fill` that aren't proved safe. A panic would reach Rust as an error.
+- Input from Rust: that positions and pinned points are finite, sizes and zooms are finite and over 0, and a design has all of its pixels.
+- The indexes and arithmetic in `fill` and `fill_placed` that aren't proved safe. A panic would reach Rust as an error.
