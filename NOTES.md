@@ -1,15 +1,15 @@
 # Notes
 
 ## Open questions
-None.
+**Should lettering that's hard to see give way to background that's clear?** The ticket on seats that are hard to see says that the clear seats get a short color first, and doesn't mention lettering. SPEC.md and rule 3 say that lettering gets its colors before the background does. We kept that, so all of the lettering is served before any of the background. With the design `Ww`, one white card and seat 0 flagged, the white goes to seat 0. To give it to the clear seat, SPEC.md and rule 3 would have to change.
 
 ## Rules that must always hold
 1. Every usable seat gets exactly one card, and a blocked seat gets none.
 2. The plan never uses more cards of a color than the club owns.
-3. A seat in the lettering never goes without a better color that's in the background or still in the box.
+3. A seat in the lettering never goes without a better color that's in the background or still in the box. That holds even if it's hard to see.
 4. If there are too few cards, or anything else is refused, the whole plan that we had stays as it was, with its zoom, its counts and its list of unreadable seats. That holds under every placement.
 5. Each row's bundle holds exactly the cards that its seats need.
-6. A scarce color goes where it matters most: no other way to hand out the same cards looks closer to the design. A color matters most where its replacement would look worst.
+6. A scarce color goes where it matters most. Seats are served in four groups: clear lettering, lettering that's hard to see, clear background, and background that's hard to see. No other way to hand out the same cards looks closer to the design in one group, unless it looks further from it in an earlier one. Within a group, a color matters most where its replacement would look worst.
 7. From the viewpoint, the picture is upright, not mirrored and in proportion, whatever the shape of the stand.
 8. Under Whole, no part of the picture lies outside the stand's outline, and it couldn't be larger about the same middle, rounding aside. README.md says what the outline and the middle are.
 9. Blocking a seat never moves the picture, under any placement.
@@ -19,11 +19,13 @@ None.
 13. A call that names no placement means Whole.
 14. A preview has the patches that the plan uses, and is refused for the same reasons, stock aside.
 15. Lettering on gaps is only reported. It never moves the picture, and is never a reason to refuse.
+16. Flagging a seat as hard to see never moves the picture, and never decides whether a plan or a preview is refused. The seat is still usable, and flagging a blocked seat changes nothing.
+17. With no seat flagged, every plan is the same as it was before seats could be flagged, ties included.
 
 ## Other rules
-- A color's score at a seat is a distance in Oklab, and lower is better. It's counted in whole steps, with 10,000 from black to white. Every seat counts the same, however far away it is.
+- A color's score at a seat is a distance in Oklab, and lower is better. It's counted in whole steps, with 10,000 from black to white. Every seat in a group counts the same, however far away it is.
 - A shortage in a fade moves each tone along to the next, so a seat may give up its own color to one that would look worse without it. It keeps its color if the swap would leave the two much further from the design in all.
-- Apart from lettering, the artist can't mark one area as more important than another. The backdrop has the same claim on a scarce color as the picture's background.
+- Apart from lettering and flagged seats, the artist can't mark one area as more important than another. The backdrop has the same claim on a scarce color as the picture's background.
 - Blocked seats too have to be in front of the viewpoint, so leave out seats that aren't part of the mosaic.
 - The viewer faces the mean position of the cards, with a level horizon. Cards are taken to face the viewer.
 - Seats with the same `row` text share a bundle. A row whose seats are all blocked has a bundle of zeros.
