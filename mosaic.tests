@@ -175,6 +175,21 @@ test "a shortage is spread evenly over a flat area" {
   }
 }
 
+// Many other plans are just as good as this one, but a club may have packed its bundles already.
+test "ties are settled as they always were" {
+  rows = ["rrrrwwww", "rRRWWOOw", "oRRWWOOb", "oooobbbb"]
+  expect drawn(plan_for(rows, wall(16, 8), [44, 23, 13, 48]), 16) == [
+    "bbbbbbbboowoowow",
+    "bbbbbbbbwowoowoo",
+    "bbrrrrwwwwoooooo",
+    "bbrrorwwwwoooowo",
+    "ooorrrwwwwoooobb",
+    "borrrowwwwoooobb",
+    "oooboooobbbbbbbb",
+    "oboooobobbbbbbbb",
+  ]
+}
+
 // A stand of 32 by 32 whose seats are `pitch` apart. Each row is `tread` behind the one below, and
 // `rise` above it.
 fn raked(card: Card, pitch: F64, tread: F64, rise: F64) -> Stand {
