@@ -3,8 +3,8 @@
 
 part proofs/dealing
 
+import ./costs { Bid, Loss, Rank }
 import ./design { Wish }
-import ./holdings { Cost }
 import ./sharing
 
 // Where seats have an equal claim to a scarce color, the ones with the lower `turn` get it.
@@ -22,8 +22,8 @@ pub fn deal(requests: [Request], stock: [Size]) -> List<Size?> {
   claim is_lettering_first(requests, stock, result)
 
   queue = queue_of(requests)
-  costs = costs_of(requests, queue)
-  colors = sharing.share(costs, stock)
+  bids = bids_of(requests, queue)
+  colors = sharing.share(bids, stock)
 
   // A better color always has a smaller penalty, so the cheapest color is still the nearest.
   prove every a: u16, b: u16 { (a < b) == (penalty_for(a) < penalty_for(b)) }
@@ -44,7 +44,7 @@ pub fn deal(requests: [Request], stock: [Size]) -> List<Size?> {
   prove every other: List<Size?> {
     if is_allowed(requests, stock, other) { is_as_good(requests, cards, other) }
   } by {
-    cheapest_is_best(requests, stock, queue, costs, cards, other)
+    cheapest_is_best(requests, stock, queue, bids, cards, other)
   }
 
   cards
@@ -150,40 +150,38 @@ fn queue_of(requests: [Request]) -> List<Size> {
 // mismatch count for a little more than two halves. Without it, all the seats that are darker than
 // two gray cards would gain the same from the darker card, and rounding would decide who gets it.
 // With it, rounding can only decide between seats, or cards, that the eye can barely tell apart.
-fn penalty(mismatch: u16) -> Cost {
+fn penalty(mismatch: u16) -> Loss {
   claim result == penalty_for(mismatch)
 
   steps = Int(mismatch)
-  4 * steps + steps * steps / 10_000
+  Loss(4 * steps + steps * steps / 10_000)
 }
 
-// The smallest loss in the lettering costs more than the worst possible background. So the
-// lettering comes out as if it had the stock to itself, and only its ties are settled to suit the
-// background.
-fn costs_of(requests: [Request], queue: [Size]) -> List<List<Cost>> {
-  claim are_costs_of(result, requests, queue)
+// The lettering outranks the background. So it comes out as if it had the stock to itself, and only
+// its ties are settled to suit the background.
+fn Request.rank(self) -> Rank {
+  if @wish.is_lettering { 1 } else { 0 }
+}
 
-  var costs = List<List<Cost>>()
+fn bids_of(requests: [Request], queue: [Size]) -> List<Bid> {
+  claim are_bids_of(result, requests, queue)
+
+  var bids = List<Bid>()
   for seat in queue {
-    wish = requests[seat].wish
-    weight = if wish.is_lettering { queue.size << 20 } else { 1 }
-    costs.push(wish.mismatches.map(mismatch => weight * penalty(mismatch)))
+    request = requests[seat]
+    bids.push(Bid { rank: request.rank(), losses: request.wish.mismatches.map(penalty) })
   }
 
-  costs
+  bids
 }
 
-spec fn are_costs_of(costs: [List<Cost>], requests: [Request], queue: [Size]) -> Bool {
-  costs.size == queue.size and every place, seat in queue {
+spec fn are_bids_of(bids: [Bid], requests: [Request], queue: [Size]) -> Bool {
+  bids.size == queue.size and every place, seat in queue {
     seat < requests.size
-      and costs[place].size == requests[seat].wish.mismatches.size
+      and bids[place].rank == requests[seat].rank()
+      and bids[place].losses.size == requests[seat].wish.mismatches.size
       and every color, mismatch in requests[seat].wish.mismatches {
-        costs[place][color]
-          == if requests[seat].wish.is_lettering {
-            (queue.size << 20) * penalty_for(mismatch)
-          } else {
-            penalty_for(mismatch)
-          }
+        bids[place].losses[color] == penalty_for(mismatch)
       }
   }
 }

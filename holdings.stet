@@ -1,13 +1,13 @@
 // Keeps track of which color each seat holds, and which seat could most cheaply give each one up.
 
-pub type Cost = Int where it >= 0
+import ./costs { Bid, Change }
 
 // A seat could change its color for another, at this extra cost.
-pub data Offer { seat: Size, extra: Int }
+pub data Offer { seat: Size, extra: Change }
 
 pub type Holdings {
-  // Giving a color to a seat costs `costs[seat][color]`.
-  pub readonly costs: [List<Cost>],
+  // There's a bid for each seat.
+  pub readonly bids: [Bid],
   pub readonly color_count: Size,
   // The color of each seat that has been served.
   pub readonly cards: List<Size>,
@@ -15,22 +15,22 @@ pub type Holdings {
   // that used to.
   offers: List<List<Heap<Offer>>>,
 }
-  claim @cards.size <= @costs.size and every row in @costs { row.size == @color_count }
+  claim @cards.size <= @bids.size and every bid in @bids { bid.losses.size == @color_count }
   claim every color in @cards { color < @color_count }
   claim @offers.size == @color_count and every heaps in @offers { heaps.size == @color_count }
   claim every from, heaps in @offers {
-    every to, heap in heaps { is_sound(heap.items(), @costs, @cards.size, from, to) }
+    every to, heap in heaps { is_sound(heap.items(), @bids, @cards.size, from, to) }
   }
   claim every seat, from in @cards {
     every heap in @offers[from] { has_seat(heap.items(), seat) }
   }
 
-spec fn is_sound(offers: [Offer], costs: [List<Cost>], served: Int, from: Int, to: Int) -> Bool {
+spec fn is_sound(offers: [Offer], bids: [Bid], served: Int, from: Int, to: Int) -> Bool {
   is_heap(offers, is_better) and every offer in offers {
-    offer.seat < served <= costs.size
-      and 0 <= from < costs[offer.seat].size
-      and 0 <= to < costs[offer.seat].size
-      and offer.extra == costs[offer.seat][to] - costs[offer.seat][from]
+    offer.seat < served <= bids.size
+      and 0 <= from < bids[offer.seat].losses.size
+      and 0 <= to < bids[offer.seat].losses.size
+      and offer.extra.value() == bids[offer.seat].cost_of(to) - bids[offer.seat].cost_of(from)
   }
 }
 
@@ -40,7 +40,7 @@ spec fn has_seat(offers: [Offer], seat: Int) -> Bool {
 
 // The two differ only in their stale offers.
 pub spec fn Holdings.is_like(self, other: Holdings) -> Bool {
-  identical(@costs, other.costs)
+  identical(@bids, other.bids)
     and @color_count == other.color_count
     and identical(@cards, other.cards)
 }
@@ -50,18 +50,18 @@ fn is_better(a: Offer, b: Offer) -> Bool {
   a.extra < b.extra or (a.extra == b.extra and a.seat > b.seat)
 }
 
-pub fn Holdings.new(costs: [List<Cost>], color_count: Size) -> Holdings {
-  require costs.all(row => row.size == color_count)
-  claim result.costs == costs and result.color_count == color_count and result.cards.is_empty()
+pub fn Holdings.new(bids: [Bid], color_count: Size) -> Holdings {
+  require bids.all(bid => bid.losses.size == color_count)
+  claim result.bids == bids and result.color_count == color_count and result.cards.is_empty()
 
   offers = List.filled(color_count, List.filled(color_count, Heap<Offer>()))
-  Holdings { costs, color_count, cards: [], offers }
+  Holdings { bids, color_count, cards: [], offers }
 }
 
 // Gives a color to the next seat, or changes the color of one that has been served.
 pub fn Holdings.give(edit self, seat: Size, color: Size) {
-  require seat <= @cards.size, seat < @costs.size, color < @color_count
-  claim identical(@costs, old @costs) and @color_count == old @color_count
+  require seat <= @cards.size, seat < @bids.size, color < @color_count
+  claim identical(@bids, old @bids) and @color_count == old @color_count
   claim @cards
     == if seat == old @cards.size {
       old @cards + [color]
@@ -77,10 +77,7 @@ pub fn Holdings.give(edit self, seat: Size, color: Size) {
       }
     }
 
-    add_offer(edit @offers[color][to], Offer {
-      seat,
-      extra: @costs[seat][to] - @costs[seat][color],
-    })
+    add_offer(edit @offers[color][to], Offer { seat, extra: @bids[seat].change(color, to) })
   }
 }
 
@@ -100,12 +97,13 @@ pub fn Holdings.best_offer(edit self, from: Size, to: Size) -> Offer? {
   claim if result is some(best) {
     best.seat < @cards.size
       and @cards[best.seat] == from
-      and best.extra == @costs[best.seat][to] - @costs[best.seat][from]
+      and best.extra.value() == @bids[best.seat].cost_of(to) - @bids[best.seat].cost_of(from)
   }
 
   claim every seat, color in @cards {
     if color == from {
-      result is some(best) and best.extra <= @costs[seat][to] - @costs[seat][from]
+      result is some(best)
+        and best.extra.value() <= @bids[seat].cost_of(to) - @bids[seat].cost_of(from)
     }
   }
 
@@ -125,7 +123,9 @@ fn first_live_offer(edit heap: Heap<Offer>, cards: [Size], from: Size) -> Offer?
     heap.items().has(best) and best.seat < cards.size and cards[best.seat] == from
   }
 
-  claim every offer in heap.items() { result is some(best) and best.extra <= offer.extra }
+  claim every offer in heap.items() {
+    result is some(best) and best.extra.value() <= offer.extra.value()
+  }
 
   while heap.peek() is some(offer) {
     if cards[offer.seat] == from { return offer }

@@ -7,46 +7,49 @@
 
 part proofs/sharing
 
-import ./holdings { Cost, Holdings }
+import ./costs { Bid, Cost }
+import ./holdings { Holdings }
 
-// Returns a color for each seat. Giving a color to a seat costs `costs[seat][color]`. Between seats
-// that tie, the earlier one gets the cheaper color.
-pub fn share(costs: [List<Cost>], stock: [Size]) -> List<Size> {
-  require costs.all(row => row.size == stock.size), stock.sum() >= costs.size
-  claim fits(result, costs.size, stock)
+// Returns a color for each seat, given its bid. Between seats that tie, the earlier one gets the
+// cheaper color.
+pub fn share(bids: [Bid], stock: [Size]) -> List<Size> {
+  require bids.all(bid => bid.losses.size == stock.size), stock.sum() >= bids.size
+  claim fits(result, bids.size, stock)
   claim every other: List<Size> {
-    if fits(other, costs.size, stock) { total_cost(costs, result) <= total_cost(costs, other) }
+    if fits(other, bids.size, stock) { total_cost(bids, result) <= total_cost(bids, other) }
   }
 
   // No seat would do better with a card that's left in the box, and no two would by swapping.
-  claim every seat, row in costs {
+  claim every seat, bid in bids {
     every color, count in stock {
-      result.count_of(color) == count or row[result[seat]] <= row[color]
+      result.count_of(color) == count or bid.losses[result[seat]] <= bid.losses[color]
     }
   }
 
   claim every a, first in result {
     every b, second in result {
-      costs[a][first] + costs[b][second] <= costs[a][second] + costs[b][first]
+      bids[a].cost_of(first) + bids[b].cost_of(second)
+        <= bids[a].cost_of(second) + bids[b].cost_of(first)
     }
   }
 
-  var held = Holdings.new(costs, stock.size)
+  var held = Holdings.new(bids, stock.size)
   var left = copy stock  // How many cards of each color are still in the box.
 
   // A color's price rises from 0 once it has run out, so that every seat holds the color whose cost
   // plus price is lowest. That's what keeps each step of the search from being negative.
-  var prices = List<Cost>.filled(stock.size, 0)
+  var prices = List<Cost>.filled(stock.size, Cost {})
 
-  for seat in 0..costs.size {
-    invariant identical(held.costs, costs)
+  for seat in 0..bids.size {
+    invariant identical(held.bids, bids)
       and held.color_count == stock.size
       and held.cards.size == seat
     invariant every color, count in stock { held.cards.count_of(color) + left[color] == count }
 
     // These two facts are what make the result the cheapest.
-    invariant all_content(held, prices)
-      and every color, price in prices { price == 0 or left[color] == 0 }
+    invariant all_content(held, prices) and every color, price in prices {
+      price.value() == 0 or (price.value() > 0 and left[color] == 0)
+    }
 
     (chains, spare) = find_chains(edit held, left, prices)
     prices = raised(held, prices, chains, spare)
@@ -55,9 +58,9 @@ pub fn share(costs: [List<Cost>], stock: [Size]) -> List<Size> {
   }
 
   prove every other: List<Size> {
-    if fits(other, costs.size, stock) { total_cost(costs, held.cards) <= total_cost(costs, other) }
+    if fits(other, bids.size, stock) { total_cost(bids, held.cards) <= total_cost(bids, other) }
   } by {
-    none_is_cheaper(costs, stock, prices, held.cards, other)
+    none_is_cheaper(bids, stock, prices, held.cards, other)
   }
 
   held.cards
@@ -70,20 +73,20 @@ pub spec fn fits(cards: [Size], seat_count: Int, stock: [Size]) -> Bool {
     and (every color, count in stock { cards.count_of(color) <= count })
 }
 
-pub spec fn total_cost(costs: [List<Cost>], cards: [Size]) -> Int {
+pub spec fn total_cost(bids: [Bid], cards: [Size]) -> Int {
   last = cards.last() else return 0
-  total_cost(costs, cards[..cards.size - 1]) + (costs.get(cards.size - 1)?.get(last) else 0)
+  total_cost(bids, cards[..cards.size - 1]) + (bids.get(cards.size - 1)?.cost_of(last) else 0)
 }
 
 // The cheapest known chain that ends with `seat` taking some color.
-type Chain { seat: Size, cost: Int, is_final: Bool = false }
+type Chain { seat: Size, cost: Cost, is_final: Bool = false }
 
 // Runs Dijkstra's search from the next seat, until it reaches a color that's still in the box.
 // Returns a chain for each color, and the color that it reached.
 fn find_chains(edit held: Holdings, left: [Size], prices: [Cost]) -> (List<Chain>, Size) {
   proved require all_content(held, prices),
     left.size == prices.size,
-    held.cards.size < held.costs.size
+    held.cards.size < held.bids.size
   claim held.is_like(old held)
   claim are_sound(held, prices, result.0)
     and are_cheapest(held, prices, result.0)
@@ -92,7 +95,8 @@ fn find_chains(edit held: Holdings, left: [Size], prices: [Cost]) -> (List<Chain
 
   newcomer = held.cards.size
   var chains = List.filled_by(prices.size, color => {
-    Chain { seat: newcomer, cost: held.costs[newcomer][color] + prices[color] }
+    own = Cost.at_rank(held.bids[newcomer].rank, held.bids[newcomer].losses[color])
+    Chain { seat: newcomer, cost: own.plus(prices[color]) }
   })
 
   loop {
@@ -104,6 +108,7 @@ fn find_chains(edit held: Holdings, left: [Size], prices: [Cost]) -> (List<Chain
     if left[from] > 0 { return (chains, from) }
 
     chains[from].is_final = true
+    so_far = chains[from].cost.minus(prices[from])
     for to in 0..chains.size {
       invariant held.is_like(old held)
       invariant are_sound(old held, prices, chains)
@@ -113,15 +118,15 @@ fn find_chains(edit held: Holdings, left: [Size], prices: [Cost]) -> (List<Chain
         every color, chain in chains {
           if is_reached(old held, chains, seat)
               and (color < to or chain.is_final or (old held).cards.get(seat) != some(from)) {
-            chain.cost <= cost_through(old held, prices, chains, seat, color)
+            chain.cost.value() <= cost_through(old held, prices, chains, seat, color)
           }
         }
       }
 
       if chains[to].is_final { continue }
       offer = held.best_offer(from, to) else continue  // The club has no cards of that color.
-      cost = chains[from].cost + offer.extra + prices[to] - prices[from]
-      if cost < chains[to].cost { chains[to] = Chain { seat: offer.seat, cost } }
+      cost = so_far.plus(offer.extra.cost()).plus(prices[to])
+      if cost.is_under(chains[to].cost) { chains[to] = Chain { seat: offer.seat, cost } }
     }
   }
 }
@@ -129,15 +134,17 @@ fn find_chains(edit held: Holdings, left: [Size], prices: [Cost]) -> (List<Chain
 // Returns the color whose chain is the cheapest of those that aren't final.
 fn nearest(chains: [Chain]) -> Size {
   claim result < chains.size and not chains[result].is_final
-  claim every chain in chains { chain.is_final or chains[result].cost <= chain.cost }
+  claim every chain in chains {
+    chain.is_final or chains[result].cost.value() <= chain.cost.value()
+  }
 
   var best: Size? = none
   for color, chain in chains {
     invariant every seen in chains[..color] {
-      seen.is_final or (best is some(other) and chains[other].cost <= seen.cost)
+      seen.is_final or (best is some(other) and chains[other].cost.value() <= seen.cost.value())
     }
 
-    if not chain.is_final and (best is not some(other) or chain.cost < chains[other].cost) {
+    if not chain.is_final and (best is not some(other) or chain.cost.is_under(chains[other].cost)) {
       best = color
     }
   }
@@ -153,9 +160,11 @@ fn raised(held: Holdings, prices: [Cost], chains: [Chain], spare: Size) -> List<
     is_nearest(chains, spare)
   claim all_content(held, result) and can_pass(held, result, chains, spare)
   claim every color, chain in chains { chain.is_final or result[color] == prices[color] }
+  claim every color, price in prices { result[color].value() >= price.value() }
 
   List.filled_by(prices.size, color => {
-    prices[color] + if chains[color].is_final { chains[spare].cost - chains[color].cost } else { 0 }
+    if not chains[color].is_final { return prices[color] }
+    prices[color].plus(chains[spare].cost.minus(chains[color].cost))
   })
 }
 
@@ -163,7 +172,7 @@ fn raised(held: Holdings, prices: [Cost], chains: [Chain], spare: Size) -> List<
 fn pass_cards(edit held: Holdings, prices: [Cost], chains: [Chain], spare: Size) {
   proved require all_content(held, prices), can_pass(held, prices, chains, spare)
   claim all_content(held, prices)
-  claim identical(held.costs, old held.costs) and held.color_count == old held.color_count
+  claim identical(held.bids, old held.bids) and held.color_count == old held.color_count
   claim held.cards.size == old held.cards.size + 1
   claim every color in 0..held.color_count {
     held.cards.count_of(color) == (old held.cards).count_of(color) + Int(color == spare)

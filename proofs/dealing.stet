@@ -66,40 +66,28 @@ proof fn totals_agree(
   sum_over_queue(queue, cards.size, seat => penalty_at(requests, cards, seat, is_lettering))
 }
 
-proof fn cost_is_weighted(
-  requests: [Request],
-  queue: [Size],
-  costs: [List<Cost>],
-  cards: [Size?],
-  n: Int,
-) {
-  require are_costs_of(costs, requests, queue), 0 <= n <= queue.size, cards.size == requests.size
+proof fn cost_is_weighted(requests: [Request], queue: [Size], bids: [Bid], cards: [Size?], n: Int) {
+  require are_bids_of(bids, requests, queue), 0 <= n <= queue.size, cards.size == requests.size
   require every seat in queue {
     cards[seat] is some(color) and color < requests[seat].wish.mismatches.size
   }
 
-  claim sharing.total_cost(costs, in_queue(cards, queue)[..n])
-    == (queue.size << 20) * queue[..n].sum(seat => penalty_at(requests, cards, seat, true))
+  claim sharing.total_cost(bids, in_queue(cards, queue)[..n])
+    == costs.weighted(1, queue[..n].sum(seat => penalty_at(requests, cards, seat, true)))
       + queue[..n].sum(seat => penalty_at(requests, cards, seat, false))
 
-  if n > 0 { cost_is_weighted(requests, queue, costs, cards, n - 1) }
+  if n > 0 { cost_is_weighted(requests, queue, bids, cards, n - 1) }
 }
 
 // Any allowed cards are a way to serve the queue, at a cost that puts the lettering first.
-proof fn as_queue(
-  requests: [Request],
-  stock: [Size],
-  queue: [Size],
-  costs: [List<Cost>],
-  cards: [Size?],
-) {
+proof fn as_queue(requests: [Request], stock: [Size], queue: [Size], bids: [Bid], cards: [Size?]) {
   require is_queue_for(queue, requests),
-    are_costs_of(costs, requests, queue),
+    are_bids_of(bids, requests, queue),
     is_allowed(requests, stock, cards)
   require every request in requests { request.wish.mismatches.size == stock.size }
   claim sharing.fits(in_queue(cards, queue), queue.size, stock)
-  claim sharing.total_cost(costs, in_queue(cards, queue))
-    == (queue.size << 20) * total_penalty(requests, cards, true)
+  claim sharing.total_cost(bids, in_queue(cards, queue))
+    == costs.weighted(1, total_penalty(requests, cards, true))
       + total_penalty(requests, cards, false)
   claim every is_lettering: Bool {
     0 <= total_penalty(requests, cards, is_lettering) <= 1_000_000 * queue.size
@@ -113,27 +101,27 @@ proof fn as_queue(
 
   totals_agree(requests, stock, queue, cards, true)
   totals_agree(requests, stock, queue, cards, false)
-  cost_is_weighted(requests, queue, costs, cards, queue.size)
+  cost_is_weighted(requests, queue, bids, cards, queue.size)
 }
 
 proof fn cheapest_is_best(
   requests: [Request],
   stock: [Size],
   queue: [Size],
-  costs: [List<Cost>],
+  bids: [Bid],
   cards: [Size?],
   other: [Size?],
 ) {
-  require is_queue_for(queue, requests), are_costs_of(costs, requests, queue)
+  require is_queue_for(queue, requests), are_bids_of(bids, requests, queue)
   require is_allowed(requests, stock, cards), is_allowed(requests, stock, other)
   require every request in requests { request.wish.mismatches.size == stock.size }
   require if sharing.fits(in_queue(other, queue), queue.size, stock) {
-    sharing.total_cost(costs, in_queue(cards, queue))
-      <= sharing.total_cost(costs, in_queue(other, queue))
+    sharing.total_cost(bids, in_queue(cards, queue))
+      <= sharing.total_cost(bids, in_queue(other, queue))
   }
 
   claim is_as_good(requests, cards, other)
 
-  as_queue(requests, stock, queue, costs, cards)
-  as_queue(requests, stock, queue, costs, other)
+  as_queue(requests, stock, queue, bids, cards)
+  as_queue(requests, stock, queue, bids, other)
 }
