@@ -25,7 +25,12 @@ fn main() -> Result<(), Box<dyn std::error::Error>> {
     let design = Design { width: 2, height: 1, pixels, backdrop: green };
 
     // Seen from above, x points east and y points north. z is the height.
-    let seat = |x| Seat { row: "North 1".into(), position: Point { x, y: 40.0, z: 5.0 }, is_blocked: false };
+    let seat = |x| Seat {
+        row: "North 1".into(),
+        position: Point { x, y: 40.0, z: 5.0 },
+        is_blocked: false,
+        is_hard_to_see: false,
+    };
     let stand = Stand { seats: vec![seat(0.0), seat(0.5)], card: Card { width: 0.5, height: 0.5, lift: 2.0 } };
     let viewpoint = Point { x: 0.0, y: -60.0, z: 20.0 };
     let stock = [Supply { color: white, count: 1 }, Supply { color: green, count: 10 }];

@@ -1,5 +1,5 @@
 // Decides which seat gets which color: lettering first, then background, and none where it's
-// blocked.
+// blocked. Within each of those, the clear seats come before the ones that are hard to see.
 
 part proofs/dealing
 
@@ -8,7 +8,7 @@ import ./design { Wish }
 import ./sharing
 
 // Where seats have an equal claim to a scarce color, the ones with the lower `turn` get it.
-pub data Request { is_usable: Bool, wish: Wish, turn: Int }
+pub data Request { is_usable: Bool, is_hard_to_see: Bool = false, wish: Wish, turn: Int }
 
 // A blocked seat is neither lettering nor ground.
 pub fn Request.is_lettering(self) -> Bool { @is_usable and @wish.is_lettering }
@@ -20,6 +20,7 @@ pub fn deal(requests: [Request], stock: [Size]) -> List<Size?> {
   require stock.sum() >= requests.count(request => request.is_usable)
   claim is_allowed(requests, stock, result) and is_best(requests, stock, result)
   claim is_lettering_first(requests, stock, result)
+  claim is_clear_first(requests, stock, result)
 
   queue = queue_of(requests)
   bids = bids_of(requests, queue)
@@ -32,7 +33,7 @@ pub fn deal(requests: [Request], stock: [Size]) -> List<Size?> {
   prove every place, seat in queue {
     every other, holder in queue {
       wish = requests[seat].wish
-      if wish.is_lettering and not requests[holder].wish.is_lettering {
+      if requests[seat].rank() > requests[holder].rank() {
         wish.mismatches[colors[place]] <= wish.mismatches[colors[other]]
       }
     }
@@ -90,27 +91,42 @@ pub spec fn is_best(requests: [Request], stock: [Size], cards: [Size?]) -> Bool 
   }
 }
 
-// The lettering matches better than in `other`, or just as well and the background is no worse.
+// The first group whose total differs is better off than in `other`, or none differs.
 spec fn is_as_good(requests: [Request], cards: [Size?], other: [Size?]) -> Bool {
-  gain = total_penalty(requests, other, true) - total_penalty(requests, cards, true)
-  gain > 0
-    or (gain == 0
-      and total_penalty(requests, cards, false) <= total_penalty(requests, other, false))
+  first = gain(requests, cards, other, :clear_lettering)
+  second = gain(requests, cards, other, :hard_lettering)
+  third = gain(requests, cards, other, :clear_background)
+  fourth = gain(requests, cards, other, :hard_background)
+  if first != 0 { return first > 0 }
+  if second != 0 { return second > 0 }
+  if third != 0 { return third > 0 }
+  fourth >= 0
 }
 
-// The total over either the lettering or the background.
-spec fn total_penalty(requests: [Request], cards: [Size?], is_lettering: Bool) -> Int {
-  range_list(0, requests.size).sum(seat => penalty_at(requests, cards, seat, is_lettering))
+// The rule has its own groups, so that a slip in `rank` can't change it too.
+type Group = clear_lettering | hard_lettering | clear_background | hard_background
+
+spec fn is_in(request: Request, group: Group) -> Bool {
+  match group {
+    :clear_lettering => request.wish.is_lettering and not request.is_hard_to_see
+    :hard_lettering => request.wish.is_lettering and request.is_hard_to_see
+    :clear_background => not request.wish.is_lettering and not request.is_hard_to_see
+    :hard_background => not request.wish.is_lettering and request.is_hard_to_see
+  }
 }
 
-spec fn penalty_at(requests: [Request], cards: [Size?], seat: Int, is_lettering: Bool) -> Int {
+spec fn gain(requests: [Request], cards: [Size?], other: [Size?], group: Group) -> Int {
+  total_penalty(requests, other, group) - total_penalty(requests, cards, group)
+}
+
+spec fn total_penalty(requests: [Request], cards: [Size?], group: Group) -> Int {
+  range_list(0, requests.size).sum(seat => penalty_at(requests, cards, seat, group))
+}
+
+spec fn penalty_at(requests: [Request], cards: [Size?], seat: Int, group: Group) -> Int {
   request = requests.get(seat) else return 0
   some(some(color)) = cards.get(seat) else return 0
-  if request.wish.is_lettering == is_lettering {
-    penalty_for(request.wish.mismatches.get(color) else 0)
-  } else {
-    0
-  }
+  if is_in(request, group) { penalty_for(request.wish.mismatches.get(color) else 0) } else { 0 }
 }
 
 // This has its own numbers, so that a slip in `penalty` can't change the rule too.
@@ -126,6 +142,25 @@ pub spec fn is_lettering_first(requests: [Request], stock: [Size], cards: [Size?
         if mismatches[color] < mismatches[given] {
           cards.count_of(some(color)) == count and every holder, card in cards {
             card != some(color) or requests[holder].wish.is_lettering
+          }
+        }
+      }
+    }
+  }
+}
+
+// If a color would suit a clear seat better than the one that it got, then every card of that color
+// is in use. None is at a seat that's hard to see, unless that's lettering and this is background.
+pub spec fn is_clear_first(requests: [Request], stock: [Size], cards: [Size?]) -> Bool {
+  cards.size == requests.size and every seat, request in requests {
+    if not request.is_hard_to_see and cards[seat] is some(given) {
+      mismatches = request.wish.mismatches
+      given < mismatches.size == stock.size and every color, count in stock {
+        if mismatches[color] < mismatches[given] {
+          cards.count_of(some(color)) == count and every holder, card in cards {
+            card != some(color)
+              or not requests[holder].is_hard_to_see
+              or (requests[holder].wish.is_lettering and not request.wish.is_lettering)
           }
         }
       }
@@ -157,11 +192,16 @@ fn penalty(mismatch: u16) -> Loss {
   Loss(4 * steps + steps * steps / 10_000)
 }
 
-// The lettering outranks the background. So it comes out as if it had the stock to itself, and only
-// its ties are settled to suit the background.
-fn Request.rank(self) -> Rank {
-  if @wish.is_lettering { 1 } else { 0 }
+// The seats of each rank come out as if there were none below them, and only their ties are settled
+// to suit those. Lettering comes before background even if it's hard to see.
+table rank_of(is_lettering: Bool, is_hard_to_see: Bool) -> Rank {
+  true  | false => 3
+  true  | true  => 2
+  false | false => 1
+  false | true  => 0
 }
+
+fn Request.rank(self) -> Rank { rank_of(@wish.is_lettering, @is_hard_to_see) }
 
 fn bids_of(requests: [Request], queue: [Size]) -> List<Bid> {
   claim are_bids_of(result, requests, queue)

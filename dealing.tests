@@ -38,25 +38,44 @@ test "between equal claims, the lower turn wins" {
   expect deal(requests, [1, 2]) == [some(1), some(0), some(1)]
 }
 
-// The total penalty of the lettering, and then of the background.
-fn score(requests: [Request], cards: [Size?]) -> (Int, Int) {
-  var letters = 0, rest = 0
+fn flagged(request: Request) -> Request { Request { ..request, is_hard_to_see: true } }
+
+test "a clear seat gets its color, however little it gains and however much a flagged one loses" {
+  expect deal([flagged(background([0, 65_535])), background([0, 1])], [1, 1]) == [some(1), some(0)]
+  expect deal([flagged(lettering([0, 65_535])), lettering([0, 1])], [1, 1]) == [some(1), some(0)]
+}
+
+test "lettering that's hard to see still comes before clear background" {
+  expect deal([background([0, 65_535]), flagged(lettering([0, 1]))], [1, 1]) == [some(1), some(0)]
+}
+
+test "flagged lettering that's as happy with either color leaves the one that a clear seat needs" {
+  expect deal([flagged(lettering([5, 5])), background([0, 9])], [1, 1]) == [some(1), some(0)]
+}
+
+// The total penalties of the lettering, and then of the background. Each is for the clear seats,
+// and then for those that are hard to see.
+type Score = (List<Int>, List<Int>)
+
+fn score(requests: [Request], cards: [Size?]) -> Score {
+  var letters: List<Int> = [0, 0], rest: List<Int> = [0, 0]
   for seat, request in requests {
     color = cards[seat] else continue
     mismatch = Int(request.wish.mismatches[color])
     quarters = mismatch * (40_000 + mismatch) / 10_000
-    if request.wish.is_lettering { letters += quarters } else { rest += quarters }
+    at = Int(request.is_hard_to_see)
+    if request.wish.is_lettering { letters[at] += quarters } else { rest[at] += quarters }
   }
 
   (letters, rest)
 }
 
 // Tries every way to give cards to the seats that come after those in `cards`.
-fn best_score(requests: [Request], stock: [Size], cards: [Size?]) -> (Int, Int)? {
+fn best_score(requests: [Request], stock: [Size], cards: [Size?]) -> Score? {
   if cards.size == requests.size { return score(requests, cards) }
   if not requests[cards.size].is_usable { return best_score(requests, stock, cards + [none]) }
 
-  var scores = List<(Int, Int)>()
+  var scores = List<Score>()
   for color, count in stock {
     if cards.count(card => card == some(color)) == count { continue }
     if best_score(requests, stock, cards + [some(color)]) is some(found) { scores.push(found) }
@@ -65,11 +84,13 @@ fn best_score(requests: [Request], stock: [Size], cards: [Size?]) -> (Int, Int)?
   scores.min()
 }
 
-test "no other deal is better for the lettering, or as good and better for the rest" (seed: Int) {
+test "no other deal is better for one group, and as good for those before it" (seed: Int) {
   var rng = random.new(seed)
   mismatches: [u16; 5] = [0, 1, 2, 700, 65_535]
+  has_flags = each(false, true)
   requests = List.filled_by(rng.below(8), _ => Request {
     is_usable: rng.below(5) > 0,
+    is_hard_to_see: has_flags and rng.below(2) == 0,
     wish: Wish {
       is_lettering: rng.below(2) == 0,
       mismatches: List.filled_by(3, _ => mismatches[rng.below(5)]),

@@ -81,6 +81,13 @@ export fn fill_placed(
     dealing.is_lettering_first(asked, stock.map(supply => Size(supply.count)), plan.cards)
   }
 
+  // **Clear seats first.**
+  claim if succeeds
+      and place(design, stand, viewpoint, placement) returns projected
+      and requests_of(design, stand.seats, projected.patches, stock) returns asked {
+    dealing.is_clear_first(asked, stock.map(supply => Size(supply.count)), plan.cards)
+  }
+
   // **Where it matters most.**
   claim if succeeds
       and place(design, stand, viewpoint, placement) returns projected
@@ -160,6 +167,7 @@ fn requests_of(design: Design, seats: [Seat], patches: [Patch], stock: [Supply])
   // from its own patch.
   claim result.size == seats.size and every seat, request in result {
     request.is_usable == not seats[seat].is_blocked
+      and request.is_hard_to_see == seats[seat].is_hard_to_see
       and is_wish_for(request.wish, design, patches[seat], stock)
   }
 
@@ -167,6 +175,7 @@ fn requests_of(design: Design, seats: [Seat], patches: [Patch], stock: [Supply])
   turns = turns_of(patches)
   List.filled_by(patches.size, seat => Request {
     is_usable: not seats[seat].is_blocked,
+    is_hard_to_see: seats[seat].is_hard_to_see,
     wish: design.wish_at(patches[seat], palette),
     turn: turns[seat],
   })

@@ -83,7 +83,8 @@ export fn place(design: Design, stand: Stand, viewpoint: Point, placement: Place
   }
 }
 
-// Blocking seats or renaming rows never moves the picture, and doesn't decide whether it's refused.
+// Blocking or flagging seats, or renaming rows, never moves the picture, and doesn't decide whether
+// it's refused.
 pub proof fn only_positions_matter(
   design: Design,
   a: Stand,

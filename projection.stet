@@ -17,6 +17,9 @@ pub data Seat {
   position: Point,
   // A blocked seat gets no card.
   is_blocked: Bool,
+  // A seat that's hard to see gets a card, but the clear seats get a scarce color before it does.
+  // Lettering still comes before background.
+  is_hard_to_see: Bool = false,
 }
 
 // The size of every card, and how far above its seat its middle is held.
@@ -69,7 +72,8 @@ export fn project(
   patches_of(offsets, stand.card, width, height)
 }
 
-// Blocking seats or renaming rows changes no patch, and doesn't decide whether a view is refused.
+// Blocking or flagging seats, or renaming rows, changes no patch, and doesn't decide whether a view
+// is refused.
 pub proof fn only_positions_matter(
   a: Stand,
   b: Stand,

@@ -56,14 +56,14 @@ proof fn totals_agree(
   stock: [Size],
   queue: [Size],
   cards: [Size?],
-  is_lettering: Bool,
+  group: Group,
 ) {
   require is_queue_for(queue, requests), is_allowed(requests, stock, cards)
-  claim total_penalty(requests, cards, is_lettering)
-    == queue.sum(seat => penalty_at(requests, cards, seat, is_lettering))
-  claim 0 <= total_penalty(requests, cards, is_lettering) <= 1_000_000 * queue.size
+  claim total_penalty(requests, cards, group)
+    == queue.sum(seat => penalty_at(requests, cards, seat, group))
+  claim 0 <= total_penalty(requests, cards, group) <= 1_000_000 * queue.size
 
-  sum_over_queue(queue, cards.size, seat => penalty_at(requests, cards, seat, is_lettering))
+  sum_over_queue(queue, cards.size, seat => penalty_at(requests, cards, seat, group))
 }
 
 proof fn cost_is_weighted(requests: [Request], queue: [Size], bids: [Bid], cards: [Size?], n: Int) {
@@ -73,13 +73,27 @@ proof fn cost_is_weighted(requests: [Request], queue: [Size], bids: [Bid], cards
   }
 
   claim sharing.total_cost(bids, in_queue(cards, queue)[..n])
-    == costs.weighted(1, queue[..n].sum(seat => penalty_at(requests, cards, seat, true)))
-      + queue[..n].sum(seat => penalty_at(requests, cards, seat, false))
+    == costs.weighted(
+      3,
+      queue[..n].sum(seat => penalty_at(requests, cards, seat, :clear_lettering)),
+    )
+      + costs.weighted(
+        2,
+        queue[..n].sum(seat => penalty_at(requests, cards, seat, :hard_lettering)),
+      )
+      + costs.weighted(
+        1,
+        queue[..n].sum(seat => penalty_at(requests, cards, seat, :clear_background)),
+      )
+      + costs.weighted(
+        0,
+        queue[..n].sum(seat => penalty_at(requests, cards, seat, :hard_background)),
+      )
 
   if n > 0 { cost_is_weighted(requests, queue, bids, cards, n - 1) }
 }
 
-// Any allowed cards are a way to serve the queue, at a cost that puts the lettering first.
+// Any allowed cards are a way to serve the queue, at a cost that puts the groups in order.
 proof fn as_queue(requests: [Request], stock: [Size], queue: [Size], bids: [Bid], cards: [Size?]) {
   require is_queue_for(queue, requests),
     are_bids_of(bids, requests, queue),
@@ -87,10 +101,12 @@ proof fn as_queue(requests: [Request], stock: [Size], queue: [Size], bids: [Bid]
   require every request in requests { request.wish.mismatches.size == stock.size }
   claim sharing.fits(in_queue(cards, queue), queue.size, stock)
   claim sharing.total_cost(bids, in_queue(cards, queue))
-    == costs.weighted(1, total_penalty(requests, cards, true))
-      + total_penalty(requests, cards, false)
-  claim every is_lettering: Bool {
-    0 <= total_penalty(requests, cards, is_lettering) <= 1_000_000 * queue.size
+    == costs.weighted(3, total_penalty(requests, cards, :clear_lettering))
+      + costs.weighted(2, total_penalty(requests, cards, :hard_lettering))
+      + costs.weighted(1, total_penalty(requests, cards, :clear_background))
+      + costs.weighted(0, total_penalty(requests, cards, :hard_background))
+  claim every group: Group {
+    0 <= total_penalty(requests, cards, group) <= 1_000_000 * queue.size
   }
 
   prove every color in 0..stock.size {
@@ -99,8 +115,10 @@ proof fn as_queue(requests: [Request], stock: [Size], queue: [Size], bids: [Bid]
     counts_agree(requests, stock, queue, cards, color)
   }
 
-  totals_agree(requests, stock, queue, cards, true)
-  totals_agree(requests, stock, queue, cards, false)
+  totals_agree(requests, stock, queue, cards, :clear_lettering)
+  totals_agree(requests, stock, queue, cards, :hard_lettering)
+  totals_agree(requests, stock, queue, cards, :clear_background)
+  totals_agree(requests, stock, queue, cards, :hard_background)
   cost_is_weighted(requests, queue, bids, cards, queue.size)
 }
 

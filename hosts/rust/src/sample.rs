@@ -42,6 +42,7 @@ pub fn stand() -> Stand {
                 row: format!("{sector}{:02}", row + 1),
                 position: Point { x: radius * angle.sin(), y: radius * angle.cos() - 65.0, z },
                 is_blocked: row < 3 && place.abs() < 7,
+                is_hard_to_see: false,
             });
         }
     }

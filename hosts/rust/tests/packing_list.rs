@@ -93,6 +93,7 @@ fn list_for_white_on_yellow(white_cards: u32) -> String {
         row: "A01".into(),
         position: Point { x, y: 100.0, z: 0.0 },
         is_blocked: false,
+        is_hard_to_see: false,
     });
     let stand = Stand { seats: seats.to_vec(), card: Card { width: 1.0, height: 1.0, lift: 0.0 } };
     let stock = [(white, white_cards), (YELLOW, 10), (black, 10)]

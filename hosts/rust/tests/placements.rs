@@ -15,6 +15,7 @@ fn wall(blocked: &[usize]) -> Stand {
         row: (index / 12).to_string(),
         position: Point { x: (index % 12) as f64, y: 100.0, z: (3 - index / 12) as f64 },
         is_blocked: blocked.contains(&index),
+        is_hard_to_see: false,
     });
 
     Stand { seats: seats.collect(), card: Card { width: 1.0, height: 1.0, lift: 0.0 } }

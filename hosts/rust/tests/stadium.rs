@@ -13,7 +13,8 @@ fn stand() -> Stand {
     let seats = (0..ROWS * SEATS_PER_ROW).map(|index| {
         let (row, place) = (index / SEATS_PER_ROW, index % SEATS_PER_ROW);
         let (x, y, z) = (0.5 * place as f64, 0.8 * row as f64, 0.6 * row as f64);
-        Seat { row: row.to_string(), position: Point { x, y, z }, is_blocked: false }
+        let position = Point { x, y, z };
+        Seat { row: row.to_string(), position, is_blocked: false, is_hard_to_see: false }
     });
 
     Stand { seats: seats.collect(), card: Card { width: 0.5, height: 0.5, lift: 2.0 } }
