@@ -168,7 +168,9 @@ pub spec fn is_clear_first(requests: [Request], stock: [Size], cards: [Size?]) -
   }
 }
 
-// Returns the indexes of the usable seats, in turn.
+// Returns the indexes of the usable seats, in turn, with the clear ones first. It's their ranks
+// that put those first in the plan, but this order saves time, as fewer cards have to be taken
+// back.
 fn queue_of(requests: [Request]) -> List<Size> {
   claim is_queue_for(result, requests)
 
@@ -178,6 +180,7 @@ fn queue_of(requests: [Request]) -> List<Size> {
   }
 
   queue.sort_by_int(seat => requests[seat].turn)
+  queue.sort_by_int(seat => Int(requests[seat].is_hard_to_see))
   queue
 }
 

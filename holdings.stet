@@ -5,6 +5,11 @@ import ./costs { Bid, Change }
 // A seat could change its color for another, at this extra cost.
 pub data Offer { seat: Size, extra: Change }
 
+// The heaps lie far apart in memory, and the search mostly reads just their tops. So each has a
+// copy of its top close at hand.
+type Pile { heap: Heap<Offer> = Heap(), top: Offer? = none }
+  claim @top == @heap.items().first()
+
 pub type Holdings {
   // There's a bid for each seat.
   pub readonly bids: [Bid],
@@ -13,16 +18,16 @@ pub type Holdings {
   pub readonly cards: List<Size>,
   // `offers[from][to]` has an offer from every seat that holds `from`, and stale ones from seats
   // that used to.
-  offers: List<List<Heap<Offer>>>,
+  offers: List<List<Pile>>,
 }
   claim @cards.size <= @bids.size and every bid in @bids { bid.losses.size == @color_count }
   claim every color in @cards { color < @color_count }
-  claim @offers.size == @color_count and every heaps in @offers { heaps.size == @color_count }
-  claim every from, heaps in @offers {
-    every to, heap in heaps { is_sound(heap.items(), @bids, @cards.size, from, to) }
+  claim @offers.size == @color_count and every piles in @offers { piles.size == @color_count }
+  claim every from, piles in @offers {
+    every to, pile in piles { is_sound(pile.heap.items(), @bids, @cards.size, from, to) }
   }
   claim every seat, from in @cards {
-    every heap in @offers[from] { has_seat(heap.items(), seat) }
+    every pile in @offers[from] { has_seat(pile.heap.items(), seat) }
   }
 
 spec fn is_sound(offers: [Offer], bids: [Bid], served: Int, from: Int, to: Int) -> Bool {
@@ -54,7 +59,7 @@ pub fn Holdings.new(bids: [Bid], color_count: Size) -> Holdings {
   require bids.all(bid => bid.losses.size == color_count)
   claim result.bids == bids and result.color_count == color_count and result.cards.is_empty()
 
-  offers = List.filled(color_count, List.filled(color_count, Heap<Offer>()))
+  offers = List.filled(color_count, List.filled(color_count, Pile {}))
   Holdings { bids, color_count, cards: [], offers }
 }
 
@@ -72,8 +77,8 @@ pub fn Holdings.give(edit self, seat: Size, color: Size) {
   if seat == @cards.size { @cards.push(color) } else { @cards[seat] = color }
   for to in 0..@color_count {
     invariant every holder, from in @cards {
-      every other, heap in @offers[from] {
-        (holder == seat and other >= to) or has_seat(heap.items(), holder)
+      every other, pile in @offers[from] {
+        (holder == seat and other >= to) or has_seat(pile.heap.items(), holder)
       }
     }
 
@@ -81,13 +86,14 @@ pub fn Holdings.give(edit self, seat: Size, color: Size) {
   }
 }
 
-fn add_offer(edit heap: Heap<Offer>, offer: Offer) {
-  claim if is_heap((old heap).items(), is_better) { is_heap(heap.items(), is_better) }
-  claim every each in heap.items() { each == offer or (old heap).items().has(each) }
-  claim every each in (old heap).items() { has_seat(heap.items(), each.seat) }
-  claim has_seat(heap.items(), offer.seat)
+fn add_offer(edit pile: Pile, offer: Offer) {
+  claim if is_heap((old pile).heap.items(), is_better) { is_heap(pile.heap.items(), is_better) }
+  claim every each in pile.heap.items() { each == offer or (old pile).heap.items().has(each) }
+  claim every each in (old pile).heap.items() { has_seat(pile.heap.items(), each.seat) }
+  claim has_seat(pile.heap.items(), offer.seat)
 
-  heap.push(offer, is_better)
+  pile.heap.push(offer, is_better)
+  pile.top = pile.heap.peek()
 }
 
 // Returns the cheapest offer to change `from` for `to`, or none if no seat holds `from`.
@@ -111,25 +117,28 @@ pub fn Holdings.best_offer(edit self, from: Size, to: Size) -> Offer? {
 }
 
 // Drops stale offers from the top of the heap, and returns the one that's left there.
-fn first_live_offer(edit heap: Heap<Offer>, cards: [Size], from: Size) -> Offer? {
-  proved require is_heap(heap.items(), is_better)
-  claim is_heap(heap.items(), is_better)
-  claim every offer in heap.items() { (old heap).items().has(offer) }
+fn first_live_offer(edit pile: Pile, cards: [Size], from: Size) -> Offer? {
+  proved require is_heap(pile.heap.items(), is_better)
+  claim is_heap(pile.heap.items(), is_better)
+  claim every offer in pile.heap.items() { (old pile).heap.items().has(offer) }
   claim every seat, color in cards {
-    if color == from and has_seat((old heap).items(), seat) { has_seat(heap.items(), seat) }
+    if color == from and has_seat((old pile).heap.items(), seat) {
+      has_seat(pile.heap.items(), seat)
+    }
   }
 
   claim if result is some(best) {
-    heap.items().has(best) and best.seat < cards.size and cards[best.seat] == from
+    pile.heap.items().has(best) and best.seat < cards.size and cards[best.seat] == from
   }
 
-  claim every offer in heap.items() {
+  claim every offer in pile.heap.items() {
     result is some(best) and best.extra.value() <= offer.extra.value()
   }
 
-  while heap.peek() is some(offer) {
+  while pile.top is some(offer) {
     if cards[offer.seat] == from { return offer }
-    heap.pop(is_better)
+    pile.heap.pop(is_better)
+    pile.top = pile.heap.peek()
   }
 
   none
