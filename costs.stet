@@ -55,7 +55,7 @@ pub fn Cost.is_under(self, other: Cost) -> Bool {
 
 // A proof's numbers can't overflow, so it can take a cost as one number. Each rank's weight is more
 // than all the seats below it could lose.
-pub spec fn weighted(rank: Rank, amount: Int) -> Int {
+pub spec fn weighted(rank: Int, amount: Int) -> Int {
   match rank {
     0 => amount
     1 => amount * (1 << 80)
@@ -74,6 +74,7 @@ pub spec fn Bid.cost_of(self, color: Int) -> Int { weighted(@rank, @losses.get(c
 // packed into one number that sorts as the cost does. That has the sign of the change in the loss,
 // with the rank above its 32 bits.
 pub type Change { packed: Int }
+  claim @packed.abs() < (4 << 32) and (@packed == 0 or @packed % (1 << 32) != 0)
 
 Change is Ordered
 
@@ -84,6 +85,10 @@ pub fn Bid.change(self, from: Size, to: Size) -> Change {
   Change { packed: amount + amount.sign() * (Int(@rank) << 32) }
 }
 
-pub fn Change.cost(self) -> Cost { Cost.at_rank(Rank(@packed.abs() >> 32), @packed % (1 << 32)) }
+pub fn Change.cost(self) -> Cost {
+  claim result.value() == @value()
 
-pub spec fn Change.value(self) -> Int { @cost().value() }
+  Cost.at_rank(Rank(@packed.abs() >> 32), @packed % (1 << 32))
+}
+
+pub spec fn Change.value(self) -> Int { weighted(@packed.abs() / (1 << 32), @packed % (1 << 32)) }

@@ -111,6 +111,7 @@ fn find_chains(edit held: Holdings, left: [Size], prices: [Cost]) -> (List<Chain
     so_far = chains[from].cost.minus(prices[from])
     for to in 0..chains.size {
       invariant held.is_like(old held)
+      invariant so_far.value() == chains[from].cost.value() - prices[from].value()
       invariant are_sound(old held, prices, chains)
         and is_nearest(chains, from)
         and chains[from].is_final
