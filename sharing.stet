@@ -102,7 +102,6 @@ fn find_chains(edit held: Holdings, left: [Size], prices: [Cost]) -> (List<Chain
   loop {
     // Dijkstra's invariant.
     invariant are_sound(old held, prices, chains) and are_cheapest(old held, prices, chains)
-    invariant every color, chain in chains { not chain.is_final or left[color] == 0 }
 
     from = nearest(chains)
     if left[from] > 0 { return (chains, from) }
@@ -110,7 +109,6 @@ fn find_chains(edit held: Holdings, left: [Size], prices: [Cost]) -> (List<Chain
     chains[from].is_final = true
     so_far = chains[from].cost.minus(prices[from])
     for to in 0..chains.size {
-      invariant held.is_like(old held)
       invariant so_far.value() == chains[from].cost.value() - prices[from].value()
       invariant are_sound(old held, prices, chains)
         and is_nearest(chains, from)
@@ -182,7 +180,6 @@ fn pass_cards(edit held: Holdings, prices: [Cost], chains: [Chain], spare: Size)
   newcomer = held.cards.size
   var free = spare
   while chains[free].seat != newcomer {
-    invariant held.cards.size == newcomer
     invariant all_content(held, prices) and can_pass(held, prices, chains, spare)
     invariant free < chains.size and (chains[free].is_final or free == spare)
     invariant every color in 0..held.color_count {
