@@ -1,7 +1,7 @@
 //! Calls the built library as the club's tool would.
 
 use club::print::preview;
-use club::sample::{design, stand, stock, VIEWPOINT, WHITE};
+use club::sample::{design, stand, stock, GREEN, VIEWPOINT, WHITE};
 use std::collections::BTreeMap;
 use std::f64::consts::{PI, TAU};
 use stet_mosaic::{fill, project, stet, BadView, FillFailure, Patch, Plan, Point, TooFewCards};
@@ -57,6 +57,35 @@ fn the_lettering_stays_white_though_white_runs_out() {
     }
 
     assert!(seats_in_letters > 300, "only {seats_in_letters} seats are in the letters");
+}
+
+#[test]
+fn the_clear_seats_get_all_their_green_and_the_back_rows_get_the_rest() {
+    let mut stand = stand();
+    for seat in &mut stand.seats {
+        seat.is_hard_to_see = seat.row[1..] > *"38";
+    }
+
+    let green = stock().iter().position(|supply| supply.color == GREEN);
+    let greens = |plan: &Plan, is_hard_to_see: bool| {
+        let cards = stand.seats.iter().zip(&plan.cards);
+        cards
+            .filter(|(seat, card)| seat.is_hard_to_see == is_hard_to_see && **card == green)
+            .count()
+    };
+
+    let (plain, mut plan) = (sample_plan(), Plan::with_defaults());
+    fill(&mut plan, &design(100), &stand, &VIEWPOINT, &stock()).unwrap();
+
+    let (mut ideal, mut plenty) = (Plan::with_defaults(), stock());
+    plenty.iter_mut().for_each(|supply| supply.count = u32::MAX);
+    fill(&mut ideal, &design(100), &stand, &VIEWPOINT, &plenty).unwrap();
+    let wanted = greens(&ideal, false);
+    assert!(greens(&plain, false) < wanted);
+    assert_eq!((greens(&plan, false), greens(&plan, true)), (wanted, 2400 - wanted));
+
+    let sizes = |plan: &Plan| plan.bundles.values().map(|b| b.iter().sum()).collect::<Vec<usize>>();
+    assert_eq!(sizes(&plan), sizes(&plain));
 }
 
 /// A point is inside the outline if every half turn around it has a corner of some patch.

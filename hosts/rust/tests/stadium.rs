@@ -60,6 +60,36 @@ fn a_whole_stadium_uses_every_card() {
     }
 }
 
+#[test]
+fn flags_add_little_time() {
+    let (design, mut stand) = (photograph(), stand());
+    let viewpoint = Point { x: 150.0, y: -200.0, z: 30.0 };
+    let count = stand.seats.len() as u32 / 16;
+    let stock: Vec<Supply> = (0..16).map(|color| Supply { color: noise(color), count }).collect();
+    let mut time_with = |is_flagged: fn(usize) -> bool| {
+        for (index, seat) in stand.seats.iter_mut().enumerate() {
+            seat.is_hard_to_see = is_flagged(index);
+        }
+
+        let mut plan = Plan::with_defaults();
+        let start = Instant::now();
+        fill(&mut plan, &design, &stand, &viewpoint, &stock).unwrap();
+        assert_eq!(plan.cards.iter().flatten().count(), stand.seats.len());
+        start.elapsed()
+    };
+
+    let plain = time_with(|_| false);
+    for time in [
+        time_with(|index| index / SEATS_PER_ROW >= ROWS - 10),
+        time_with(|index| noise(index).red < 128),
+    ] {
+        println!("flags took {time:.2?}, and none {plain:.2?}");
+
+        // The aim is no longer at all. This leaves room for a busy machine.
+        assert!(time < 3 * plain + Duration::from_secs(2), "{time:?}");
+    }
+}
+
 /// Plans a black picture in black cards, so all of its lettering is unreadable if it has any ground.
 fn plan_in_black(stand: &Stand, is_lettering: impl Fn(usize) -> bool) -> (Plan, Duration) {
     let color = Rgb { red: 0, green: 0, blue: 0 };
