@@ -1,7 +1,7 @@
 # Card mosaics for the stands
 A library for Rust programs that plans a giant picture made of cards held overhead. Give it a design, the seats' positions, a viewpoint and the club's stock of each color. It works out which part of the picture each seat covers from that viewpoint, and fills in each seat's card and each row's bundle. You can choose where on the stand the picture goes. The plan also says which seats in the lettering won't stand out, and how much of the lettering falls on gaps.
 
-Lettering gets its colors first. After that, a scarce color goes where its replacement would look worst, and a shortage in a flat area is spread thinly over it.
+Lettering gets its colors first, and you can flag the seats that are hard to see, so that clear ones come before them. After that, a scarce color goes where its replacement would look worst, and a shortage in a flat area is spread thinly over it.
 
 ## Try it
 This builds the crate, prints the packing list for a sample stand of 8,000 seats, and saves a picture of it as seen from across the pitch.
@@ -58,8 +58,30 @@ fn main() -> Result<(), Box<dyn std::error::Error>> {
 - `project` returns the rectangle of the picture that each seat covers, for drawing a preview.
 - To build a `Plan` yourself, end it with `..Plan::with_defaults()`. Plans compare with `==`, but can't be hashed or sorted, since the zoom is a float.
 
+## Flag the seats that are hard to see
+Every `Seat` says whether it `is_hard_to_see`. The others are *clear*. These lines go on from the example above.
+```rust
+// Neither pixel is lettering now, and the first seat is in the roof's shadow.
+let (mut plain, mut shaded) = (design.clone(), stand.clone());
+plain.pixels[1].is_lettering = false;
+shaded.seats[0].is_hard_to_see = true;
+fill(&mut plan, &plain, &shaded, &viewpoint, &stock)?;
+
+// The only white card went to the clear seat, and the other still has a card.
+assert_eq!(plan.cards, [Some(1), Some(0)]);
+```
+- **Flag a seat** if someone sits there and their card still shows a little, as in a shadow. It gets a card, is counted in its row's bundle, and can be a ground seat. Its patch isn't a gap.
+- **Block it instead** if nobody will hold a card there, or if the card can't be seen at all. It then needs no card, and its patch is a gap. Flagging a blocked seat changes nothing.
+- When a color is short, seats get it in this order, however much better it would look at a later one. Within each group, it goes where its replacement would look worst.
+  1. Clear lettering.
+  2. Lettering that's hard to see.
+  3. Clear background, which includes the backdrop.
+  4. Background that's hard to see.
+- So **flagged lettering still comes before clear background.** If part of a word isn't worth a scarce color, unmark its pixels, or move it out of the shadow with a placement.
+- With enough of every color, each seat gets its best one. Flags never move the picture or cause a refusal.
+
 ## Choose where the picture goes
-`fill_placed` is `fill` with a placement. `place` gives the same patches and zoom with no stock, for a preview. A zoom is the picture's size compared with Whole's, so at 2 it's twice as wide and high. These lines go on from the example above.
+`fill_placed` is `fill` with a placement. `place` gives the same patches and zoom with no stock, for a preview. A zoom is the picture's size compared with Whole's, so at 2 it's twice as wide and high. These lines go on from the first example.
 ```rust
 use stet_mosaic::{fill_placed, place, Pin, Placement};
 
@@ -92,11 +114,11 @@ A point that isn't finite, or a zoom that isn't finite and over 0, is rejected a
 4. `BadPin::LetteringOffStand`, with the number of marked pixels that aren't wholly inside the outline.
 
 ## Speed
-For 120,000 seats and an 8-megapixel photograph, with no card to spare, it took 0.5 s with 8 colors, and 2 s and 250 MB with 32. With 120 colors it took 15 s and 1.1 GB. A stock that has dozens of tones of one hue takes a few times as long. Finding the unreadable seats adds under 0.1 s, or about a second for a contrived stand whose ground is a ring around tightly packed lettering. A placement and its counts add under 0.1 s, however many pixels are marked, or 0.2 s for a pinned picture that's one pixel wide.
+For 120,000 seats and an 8-megapixel photograph, with no card to spare, it took 0.5 s with 8 colors, and 2 s and 250 MB with 32. With 120 colors it took 15 s and 1.1 GB. A stock that has dozens of tones of one hue takes a few times as long. Flagging the back rows, or seats at random, added no time. Finding the unreadable seats adds under 0.1 s, or about a second for a contrived stand whose ground is a ring around tightly packed lettering. A placement and its counts add under 0.1 s, however many pixels are marked, or 0.2 s for a pinned picture that's one pixel wide.
 
 ## Limits
 - **A thin stroke may be lost,** since a seat is in the lettering only when most of its card is. `plan.unreadable` doesn't report that. Draw strokes at least as wide as the distance from one seat to the next.
-- **Cards are taken not to hide each other,** since the input says nothing of roofs or overhangs. A seat that can't be seen may get a scarce color, or be a ground seat, like any other. Block the seats that can't be seen.
+- **Cards are taken not to hide each other,** since the input says nothing of roofs or overhangs. It's up to you to flag the seats that are hard to see, and to block those that can't be seen. Otherwise they may get a scarce color like any other.
 
 ## What's proved
 `fill` gives the same plan or failure as `fill_placed` with Whole. For every call of either that returns:
@@ -105,7 +127,8 @@ For 120,000 seats and an 8-megapixel photograph, with no card to spare, it took 
 - Each seat is read at the middles of 5 by 5 cells of the patch that `place` gives it. It's in the lettering exactly when 13 or more of those points are marked. A point outside the picture is the backdrop, and isn't marked.
 - A color's score at a seat is its mean distance from the marked points if the seat is in the lettering, and otherwise from the unmarked ones. Distances are in whole steps, and the mean is rounded down.
 - If a color would score better at a seat in the lettering than the one it got, all the cards of that color are in the lettering already.
-- No other plan within the stock has a lower total penalty for the lettering, or the same and a lower one for the background. A seat's penalty is its score plus 1/40,000 of that score's square, rounded down to a quarter of a step.
+- If a color would score better at a clear seat than the one it got, all the cards of that color are in use. None of them is at a seat that's hard to see, unless that seat is lettering and the clear one is background.
+- No other plan within the stock has a lower total penalty for one of the four groups above, and the same for each group before it. A seat's penalty is its score plus 1/40,000 of that score's square, rounded down to a quarter of a step.
 - Each row has a bundle, which counts exactly its seats' cards.
 - `lettering_count` is the number of usable seats in the lettering.
 - `unreadable` lists every unreadable seat and no other, in rising order, each once. Where several seats tie to be a ground seat, it agrees with one of them.
@@ -114,7 +137,7 @@ For 120,000 seats and an 8-megapixel photograph, with no card to spare, it took 
 - It fails with `TooFewCards` exactly when there are fewer cards than usable seats, and gives both numbers. With enough cards, it fails exactly when `place` does, and for the same reason. After any failure, the whole plan is as it was.
 
 For every call of `project` or `place`:
-- Blocking seats or renaming rows changes no patch, and doesn't decide whether the call is refused.
+- Blocking or flagging seats, or renaming rows, changes no patch, and doesn't decide whether the call is refused.
 - It finishes without a panic, unless memory runs out, and gives one patch for each seat or a refusal.
 
 For every call of `place`:
@@ -131,7 +154,8 @@ These proofs take three things as given: where each patch is, where its middle i
 - Which zooms are too extreme, and that they're reported before a missing seat.
 - The middles of the patches, which decide the ground seats. Generated stands are compared with a slow model that measures every pair.
 - That in tones of one hue, a shortage never gives a plainly darker seat a plainly lighter card, except to favor the lettering.
-- The even spread of a shortage, on generated stands with cards of many sizes.
+- The even spread of a shortage, on generated stands with cards of many sizes, and over the clear or the flagged seats for five patterns of flags.
+- Which of several equally good plans is chosen: that it's as it was before seats could be flagged, and that flagging blocked seats, or every seat, doesn't change it.
 - That a new plan doesn't depend on the old one.
 - That `fill` and `fill_placed` finish, and don't panic.
 - The Rust caller, with its packing list's columns, its line about gaps and its warning.
