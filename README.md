@@ -117,34 +117,46 @@ A point that isn't finite, or a zoom that isn't finite and over 0, is rejected a
 For 120,000 seats and an 8-megapixel photograph, with no card to spare, it took 0.5 s with 8 colors, and 2 s and 250 MB with 32. With 120 colors it took 15 s and 1.1 GB. A stock that has dozens of tones of one hue takes a few times as long. Flagging the back rows, or seats at random, added no time. Finding the unreadable seats adds under 0.1 s, or about a second for a contrived stand whose ground is a ring around tightly packed lettering. A placement and its counts add under 0.1 s, however many pixels are marked, or 0.2 s for a pinned picture that's one pixel wide.
 
 ## Limits
-- **A thin stroke may be lost,** since a seat is in the lettering only when most of its card is. `plan.unreadable` doesn't report that. Draw strokes at least as wide as the distance from one seat to the next.
+- **A thin stroke may be lost,** since a seat is in the lettering only when most of its card is. `plan.unreadable` doesn't report that. Draw strokes at least as wide as the distance from one seat to the next, and at least 3/5 as wide as a card. For a level stroke, use the distance between rows as it's seen, and the card's height.
 - **Cards are taken not to hide each other,** since the input says nothing of roofs or overhangs. It's up to you to flag the seats that are hard to see, and to block those that can't be seen. Otherwise they may get a scarce color like any other.
 
 ## What's proved
-`fill` gives the same plan or failure as `fill_placed` with Whole. For every call of either that returns:
+These rules hold for `fill_placed`, and for `fill`, which is proved to match it under Whole.
+
+**The cards**
 - Every usable seat gets exactly one card, and a blocked seat gets none.
 - No color is used more often than its stock allows.
-- Each seat is read at the middles of 5 by 5 cells of the patch that `place` gives it. It's in the lettering exactly when 13 or more of those points are marked. A point outside the picture is the backdrop, and isn't marked.
-- A color's score at a seat is its mean distance from the marked points if the seat is in the lettering, and otherwise from the unmarked ones. Distances are in whole steps, and the mean is rounded down.
-- If a color would score better at a seat in the lettering than the one it got, all the cards of that color are in the lettering already.
-- If a color would score better at a clear seat than the one it got, all the cards of that color are in use. None of them is at a seat that's hard to see, unless that seat is lettering and the clear one is background.
-- No other plan within the stock has a lower total penalty for one of the four groups above, and the same for each group before it. A seat's penalty is its score plus 1/40,000 of that score's square, rounded down to a quarter of a step.
 - Each row has a bundle, which counts exactly its seats' cards.
+
+**Who gets a scarce color**
+- Lettering comes first. If a color would suit a lettering seat better than the one it got, every card of that color is already in the lettering.
+- Clear seats come before flagged ones. If a color would suit a clear seat better than the one it got, none is left in the box and no flagged seat has it. The one exception is that flagged lettering comes before clear background.
+- No other way to hand out the stock is closer to the design. Plans are compared by their total penalty for clear lettering. Ties are settled by flagged lettering, then clear background, then flagged background.
+
+**What "suits" and "penalty" mean**
+- A seat's patch is cut into 5 by 5 cells, and read at the middle of each. A point outside the picture is the backdrop, and isn't marked.
+- The seat is in the lettering exactly when 13 or more of those 25 points are marked. Then only its marked points count, and otherwise only its unmarked ones do.
+- A color's score is its mean distance from those points, in whole steps, rounded down. A lower score suits the seat better.
+- A seat's penalty is its card's score plus 1/40,000 of that score's square, rounded down to a quarter of a step.
+
+**What the plan reports**
 - `lettering_count` is the number of usable seats in the lettering.
-- `unreadable` lists every unreadable seat and no other, in rising order, each once. Where several seats tie to be a ground seat, it agrees with one of them.
+- `unreadable` lists every unreadable seat and no other, in rising order, each once. Where several seats tie to be a ground seat, it agrees with one of them. An empty list doesn't prove that the word can be read, because of the limits above.
 - `zoom` is the one that `place` gives, and `marked_count` is the number of marked pixels.
-- `marked_on_gaps` is the number of marked pixels that no usable seat's patch covers. Working out which columns and rows one patch covers is only tested.
-- It fails with `TooFewCards` exactly when there are fewer cards than usable seats, and gives both numbers. With enough cards, it fails exactly when `place` does, and for the same reason. After any failure, the whole plan is as it was.
+- `marked_on_gaps` is the number of marked pixels whose middles are in no usable seat's patch. Working out which pixels one patch covers is only tested.
 
-For every call of `project` or `place`:
-- Blocking or flagging seats, or renaming rows, changes no patch, and doesn't decide whether the call is refused.
-- It finishes without a panic, unless memory runs out, and gives one patch for each seat or a refusal.
+**Refusals**
+- After any refusal, the whole plan is as it was.
+- It fails with `TooFewCards` exactly when there are fewer cards than usable seats, and gives both numbers.
+- With enough cards, it fails exactly when `place` does, and for the same reason.
 
-For every call of `place`:
+**Previews, by `project` and `place`**
+- Each call finishes without a panic, unless memory runs out, and gives one patch for each seat or a refusal.
+- Blocking or flagging seats, or renaming rows, changes no patch, and doesn't decide whether the preview is refused.
 - Whole gives exactly what `project` does, with a zoom of 1. A view that `project` refuses is a `BadView` under every placement.
-- Only Pinned is refused with `BadPin`. It's accepted only if its seat exists, and then has the zoom that was asked for. `NoSuchSeat` is only given for an index past the last seat, and names that index.
+- Only Pinned is refused with `BadPin`. It's accepted only if its seat exists, and then reports the zoom that was asked for. `NoSuchSeat` is only given for an index past the last seat, and names that index.
 
-These proofs take three things as given: where each patch is, where its middle is, and where each color lies in Oklab. Those are only tested. They don't say that lettering with no unreadable seats can be read, because of the limits above.
+**Where the proofs stop.** A plan is proved to follow the patches that `place` gives, but the geometry is only tested. That includes where each patch and its middle are, that the picture really has the zoom that's reported, that lettering stays on the stand, and which views are refused. Where each color lies in Oklab, the space that distances are measured in, is only tested too.
 
 ## What's only tested
 - The conversion of a color to Oklab, against published values and a second version of the formulas.
@@ -153,7 +165,7 @@ These proofs take three things as given: where each patch is, where its middle i
 - Where it goes under Full and Pinned: where Full stops, where a pinned point falls, that no marked pixel leaves the outline, and how many would. This too is tried on generated stands, with a slow model.
 - Which zooms are too extreme, and that they're reported before a missing seat.
 - The middles of the patches, which decide the ground seats. Generated stands are compared with a slow model that measures every pair.
-- That in tones of one hue, a shortage never gives a plainly darker seat a plainly lighter card, except to favor the lettering.
+- That in tones of one hue, a shortage never gives a plainly darker seat a plainly lighter card, except to favor the lettering or the clear seats.
 - The even spread of a shortage, on generated stands with cards of many sizes, and over the clear or the flagged seats for five patterns of flags.
 - Which of several equally good plans is chosen: that it's as it was before seats could be flagged, and that flagging blocked seats, or every seat, doesn't change it.
 - That a new plan doesn't depend on the old one.
