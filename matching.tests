@@ -1,8 +1,10 @@
 // Which colors count as one, and what that does to a plan.
 
+import random
 import ./design { Design, Pixel, Rgb }
 import ./mosaic { Plan, Supply, fill }
 import ./projection { Card, Point, Seat, Stand }
+import ./reference
 
 fn rgb(r: u8, g: u8, b: u8) -> Rgb { Rgb { red: r, green: g, blue: b } }
 
@@ -73,4 +75,84 @@ test "with no black listed, a black gets the nearest card" {
 test "each batch of black keeps its own count and its own column" {
   stock = stock_of([(ink, 1), (black, 2), (blue, 10)])
   expect plan_for(line_of([marked(ink), marked(ink), marked(ink)]), stock).bundles["A"] == [1, 2, 0]
+}
+
+type Dark = u8 where it <= 45
+
+test "artwork in any blacks gets black cards while they last, whatever else is in the box" (
+  inks: [[Dark; 3]; 4],
+  batches: [([Dark; 3], u8); 3],
+  others: [Rgb],
+  seed: Int,
+) {
+  blacks = inks.map(levels => rgb(levels[0], levels[1], levels[2]))
+  design = Design {
+    ..line_of([marked(blacks[0]), plain(blacks[1]), marked(blacks[2])]),
+    backdrop: blacks[3],
+  }
+
+  var stock = others.map(color => Supply { color, count: 5 }), rng = random.new(seed)
+  stock.push(Supply { color: blue, count: 5 })
+  for (levels, count) in batches {
+    stock.push(Supply { color: rgb(levels[0], levels[1], levels[2]), count: count % 3 })
+  }
+
+  rng.shuffle(edit stock)
+  owned = stock.filter(supply => reference.is_black(supply.color)).sum(supply => Int(supply.count))
+  given = colors_in(plan_on_wall(design, stock, 5, 1, 1.0), stock)
+  expect given.count(reference.is_black) == min(owned, 5)
+}
+
+// Colors that are drawn evenly seldom count as one. These are in clusters, and one cluster lies
+// across the edge of the blacks.
+fn random_color(edit rng: random.Rng) -> Rgb {
+  corner = [black, ink, rgb(41, 41, 41), rgb(196, 0, 0), blue, rgb(249, 249, 249)][rng.below(6)]
+  levels = [corner.red, corner.green, corner.blue].map(level => level + u8(rng.below(7)))
+  rgb(levels[0], levels[1], levels[2])
+}
+
+// A design, and a stock with just enough cards for a wall of 6 by 4. Some counts may be 0.
+fn random_mosaic(edit rng: random.Rng) -> (Design, List<Supply>) {
+  (width, height) = (1 + rng.below(9), 1 + rng.below(6))
+  pixels = List.filled_by(width * height, _ => {
+    Pixel { color: random_color(edit rng), is_lettering: rng.below(2) == 0 }
+  })
+
+  var stock =
+    List.filled_by(1 + rng.below(12), _ => { Supply { color: random_color(edit rng), count: 0 } })
+
+  for _ in 0..24 { stock[rng.below(stock.size)].count += 1 }
+  (Design { width, height, pixels, backdrop: random_color(edit rng) }, stock)
+}
+
+test "changing colors to others that count the same never changes the plan" (seed: Int) {
+  var rng = random.new(seed)
+  (design, stock) = random_mosaic(edit rng)
+  listed = stock.map(supply => supply.color)
+  plan = plan_on_wall(design, stock, 6, 4, 1.0)
+  expect plan_on_wall(reference.repainted(design, listed), stock, 6, 4, 1.0) == plan
+
+  var changed = copy design
+  for _ in 0..20 {
+    color = random_color(edit rng)
+    counted = reference.counted(color, listed)
+    if reference.counted(changed.backdrop, listed) == counted { changed.backdrop = color }
+    for edit pixel in changed.pixels {
+      if reference.counted(pixel.color, listed) == counted and rng.below(2) == 0 {
+        pixel.color = color
+      }
+    }
+  }
+
+  expect plan_on_wall(changed, stock, 6, 4, 1.0) == plan
+}
+
+test "every black in the stock is shared out as if it were the first one listed" (seed: Int) {
+  var rng = random.new(seed)
+  (design, stock) = random_mosaic(edit rng)
+  listed = stock.map(supply => supply.color)
+  relisted =
+    stock.map(supply => Supply { ..supply, color: reference.counted(supply.color, listed) })
+  expect plan_on_wall(design, stock, 6, 4, 1.0).cards
+    == plan_on_wall(reference.repainted(design, listed), relisted, 6, 4, 1.0).cards
 }

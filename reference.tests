@@ -28,6 +28,23 @@ pub fn distance(a: Rgb, b: Rgb) -> F64 {
   10_000.0 * ((from.0 - to.0).powi(2) + (from.1 - to.1).powi(2) + (from.2 - to.2).powi(2)).sqrt()
 }
 
+pub fn is_black(color: Rgb) -> Bool { max(color.red, max(color.green, color.blue)) < 46 }
+
+// Returns what a color counts as, if the stock lists these colors.
+pub fn counted(color: Rgb, listed: [Rgb]) -> Rgb {
+  for card in listed {
+    if is_black(card) and is_black(color) { return card }
+  }
+
+  color
+}
+
+// Repaints the whole design in the colors that it counts as.
+pub fn repainted(design: Design, listed: [Rgb]) -> Design {
+  pixels = design.pixels.map(pixel => Pixel { ..pixel, color: counted(pixel.color, listed) })
+  Design { ..design, pixels, backdrop: counted(design.backdrop, listed) }
+}
+
 // Returns what's at the middle of each cell, if the patch is cut into 5 by 5.
 fn points_under(design: Design, patch: Patch) -> List<Pixel> {
   var points = List<Pixel>()
