@@ -20,7 +20,9 @@
 14. A preview has the patches that the plan uses, and is refused for the same reasons, stock aside.
 15. Lettering on gaps is only reported. It never moves the picture, and is never a reason to refuse.
 16. Flagging a seat as hard to see never moves the picture, and never decides whether a plan or a preview is refused. The seat is still usable, and flagging a blocked seat changes nothing.
-17. With no seat flagged, every plan is the same as it was before seats could be flagged, ties included.
+17. With no seat flagged, and where every color counts as itself, every plan is the same as it was before seats could be flagged, ties included.
+18. Changing a color in the design or the backdrop to another that counts the same never changes the plan. README.md says what a color counts as, and rules 3 and 6 are about colors as they count.
+19. Where every color counts as itself, the plan is the same as it was before any colors counted as one, with or without flags.
 
 ## Other rules
 - A color's score at a seat is a distance in Oklab, and lower is better. It's counted in whole steps, with 10,000 from black to white. Every seat in a group counts the same, however far away it is.

@@ -58,6 +58,9 @@ fn main() -> Result<(), Box<dyn std::error::Error>> {
 - `project` returns the rectangle of the picture that each seat covers, for drawing a preview.
 - To build a `Plan` yourself, end it with `..Plan::with_defaults()`. Plans compare with `==`, but can't be hashed or sorted, since the zoom is a float.
 
+## Colors that count as one
+- **Blacks.** A *black* is a color whose red, green and blue are each 45 or under. If the stock lists a black, even with a count of 0, then every black in the design, the backdrop and the stock counts as the first one listed. Each batch of black cards keeps its own count and its own column.
+
 ## Flag the seats that are hard to see
 Every `Seat` says whether it `is_hard_to_see`. The others are *clear*. These lines go on from the example above.
 ```rust

@@ -18,7 +18,7 @@ fn design_of(rows: [Str]) -> Design {
 
 // The mismatches are for black, white, gray and red.
 fn wish(design: Design, left: F64, top: F64, right: F64, bottom: F64) -> Wish {
-  palette = [black, white, gray, red].map(color => color.shade())
+  palette = Palette.of([black, white, gray, red])
   design.wish_at(Patch { left, top, right, bottom }, palette)
 }
 
@@ -125,11 +125,13 @@ test "any patch of any design is read as the slow model reads it" (seed: Int, ca
     (reach_x, reach_y) = (2.0 * rng.float(), 2.0 * rng.float())
     patch = Patch { left: x - reach_x, top: y - reach_y, right: x + reach_x, bottom: y + reach_y }
 
-    found = design.wish_at(patch, cards.map(card => card.shade()))
+    found = design.wish_at(patch, Palette.of(cards))
     expect found.is_lettering == reference.is_in_lettering(design, patch)
     for color, card in cards {
       // Each distance is rounded to the nearest step, and then their mean is rounded down.
-      expect -1.5 < F64(found.mismatches[color]) - reference.score(design, patch, card) < 0.501
+      expect -1.5
+        < F64(found.mismatches[color]) - reference.score(design, patch, card, cards)
+        < 0.501
     }
   }
 }

@@ -221,7 +221,7 @@ test "by the slow model, a better card is only ever with a seat that comes as ea
 
   for seat, patch in patches {
     given = plan.cards[seat] else continue
-    scores = palette.map(color => reference.score(design, patch, color))
+    scores = palette.map(color => reference.score(design, patch, color, palette))
     for color, score in scores {
       // Rounding moves a score up by half a step at most, or down by one and a half.
       if score > scores[given] - 2.0 { continue }

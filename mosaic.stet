@@ -5,6 +5,7 @@ part proofs/mosaic
 import ./dealing { Request }
 import ./design { Design, Rgb, Wish }
 import ./gaps
+import ./matching { Palette, counted }
 import ./nearby
 import ./placement { BadPin, Placed, Placement, place }
 import ./projection { BadView, Patch, Point, Seat, Stand }
@@ -171,7 +172,7 @@ fn requests_of(design: Design, seats: [Seat], patches: [Patch], stock: [Supply])
       and is_wish_for(request.wish, design, patches[seat], stock)
   }
 
-  palette = stock.map(supply => supply.color.shade())
+  palette = Palette.of(stock.map(supply => supply.color))
   turns = turns_of(patches)
   List.filled_by(patches.size, seat => Request {
     is_usable: not seats[seat].is_blocked,
@@ -182,10 +183,12 @@ fn requests_of(design: Design, seats: [Seat], patches: [Patch], stock: [Supply])
 }
 
 spec fn is_wish_for(wish: Wish, design: Design, patch: Patch, stock: [Supply]) -> Bool {
+  listed = stock.map(supply => supply.color)
   wish.is_lettering == design.is_lettering_under(patch)
     and wish.mismatches.size == stock.size
     and every color, supply in stock {
-      wish.mismatches[color] == design.mismatch_under(patch, supply.color.shade())
+      wish.mismatches[color]
+        == design.mismatch_under(patch, counted(supply.color, listed).shade(), listed)
     }
 }
 

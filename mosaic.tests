@@ -107,13 +107,19 @@ test "a seat keeps its own color, if giving it up would leave two seats plainly 
 }
 
 test "a smooth fade doesn't get stripes when its dark cards run out" {
-  fade = List.filled_by(24, step => gray(u8(5 * step)))
   stock = [(black, 4), (gray(128), 12), (white, 99)].map(((color, count)) => {
     Supply { color, count: u32(count) }
   })
 
+  fade = List.filled_by(24, step => gray(u8(46 + 3 * step)))
   expect cards_for(fade, stock, false)
     == List.filled(4, black) + List.filled(12, gray(128)) + List.filled(8, white)
+
+  // The first ten tones of this one are blacks, so they share the black cards as one flat color.
+  from_black = cards_for(List.filled_by(24, step => gray(u8(5 * step))), stock, false)
+  expect from_black[..10].count(card => card == black) == 4
+  expect from_black[..10].count(card => card == gray(128)) == 6
+  expect from_black[10..] == List.filled(6, gray(128)) + List.filled(8, white)
 }
 
 // Says which of red, green and blue are lit. All three make gray.
@@ -139,9 +145,11 @@ test "in tones of one hue, a plainly darker seat never gets a plainly lighter ca
   stock[0].count += each(0, 12)
 
   inks = ink_levels.map(level => tone_of(hue, level))
-  given = cards_for(inks, stock, is_lettering)
-  for seat, ink in inks {
-    for other, other_ink in inks {
+  listed = stock.map(supply => supply.color)
+  given = cards_for(inks, stock, is_lettering).map(card => reference.counted(card, listed))
+  tones = inks.map(ink => reference.counted(ink, listed))
+  for seat, ink in tones {
+    for other, other_ink in tones {
       if is_plainly_darker(ink, other_ink) {
         expect not is_plainly_darker(given[other], given[seat])
       }
@@ -418,7 +426,7 @@ test "by the slow model, no seat goes without a better card that it had a right 
   in_lettering = patches.map(patch => reference.is_in_lettering(design, patch))
   for seat, patch in patches {
     given = plan.cards[seat] else continue
-    scores = colors.map(color => reference.score(design, patch, color))
+    scores = colors.map(color => reference.score(design, patch, color, colors))
     for color, score in scores {
       // Rounding moves a score up by half a step at most, or down by one and a half.
       if score > scores[given] - 2.0 { continue }

@@ -71,10 +71,11 @@ pub fn is_in_lettering(design: Design, patch: Patch) -> Bool {
 }
 
 // The card's mean distance from the points that are of the seat's own kind, with no rounding.
-pub fn score(design: Design, patch: Patch, card: Rgb) -> F64 {
+pub fn score(design: Design, patch: Patch, card: Rgb, listed: [Rgb]) -> F64 {
   is_lettering = is_in_lettering(design, patch)
-  points = points_under(design, patch).filter(point => point.is_lettering == is_lettering)
-  points.sum(point => distance(point.color, card)) / F64(points.size)
+  points = points_under(repainted(design, listed), patch)
+    .filter(point => point.is_lettering == is_lettering)
+  points.sum(point => distance(point.color, counted(card, listed))) / F64(points.size)
 }
 
 fn middle_of(patch: Patch) -> (F64, F64) {
