@@ -155,6 +155,19 @@ test "cards that are 1,000 steps apart can be read, and 999 can't" {
   expect unreadable_on(gray(181), gray(213)) == [0]
 }
 
+test "a letter in one black is unreadable on another, but one that's just over the blacks isn't" {
+  expect unreadable_on(black, gray(20)) == [0]
+  expect unreadable_on(black, gray(46)) == []
+
+  var plan = Plan {}, design = design_of(["Bb"])
+  design.pixels[0].color = gray(46)
+  fill_line(edit plan, design, [
+    Supply { color: gray(46), count: 1 },
+    Supply { color: black, count: 1 },
+  ])
+  expect plan.cards == [some(0), some(1)]
+}
+
 test "nothing is unreadable if all of the seats are in the lettering, or none are" {
   all = plan_for("WWW", no_white)
   expect all.lettering_count == 3 and all.unreadable == []
