@@ -113,7 +113,8 @@ export fn fill_placed(
       and place(design, stand, viewpoint, placement) returns projected
       and requests_of(design, stand.seats, projected.patches, stock) returns asked
       and nearby.places_of(projected.patches) returns places {
-    shades = stock.map(supply => supply.color.shade())
+    listed = stock.map(supply => supply.color)
+    shades = listed.map(color => counted(color, listed).shade())
     readability.is_list_for(plan.unreadable, asked, places, plan.cards, shades)
   }
 

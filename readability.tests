@@ -240,10 +240,31 @@ test "by the slow model, a plan lists every unreadable seat and no other" (
     return
   }
 
-  shown = plan.cards.map(card => if card is some(color) { inks[color] } else { black })
+  shown = plan.cards.map(card => if card is some(color) {
+    reference.counted(inks[color], inks)
+  } else {
+    black
+  })
+
   for seat in lettering {
     expect reference.nearest_seats(patches, seat, ground).any(other => {
       plan.unreadable.has(seat) == (reference.distance(shown[seat], shown[other]).round() < 1000.0)
     })
   }
+}
+
+type Dark = u8 where it <= 45
+
+test "on a stand of nothing but black cards, no lettering can be read" (
+  batches: [[Dark; 3]; 3],
+  colors: [Rgb; 6],
+) {
+  stock = batches.map(levels => {
+    Supply { color: Rgb { red: levels[0], green: levels[1], blue: levels[2] }, count: 2 }
+  })
+
+  var plan = Plan {}, design = design_of(["BbBbBb"])
+  for index, color in colors { design.pixels[index].color = color }
+  fill_line(edit plan, design, stock)
+  expect plan.unreadable == [0, 2, 4]
 }
