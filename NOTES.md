@@ -21,7 +21,7 @@
 15. Lettering on gaps is only reported. It never moves the picture, and is never a reason to refuse.
 16. Flagging a seat as hard to see never moves the picture, and never decides whether a plan or a preview is refused. The seat is still usable, and flagging a blocked seat changes nothing.
 17. With no seat flagged, and where every color counts as itself, every plan is the same as it was before seats could be flagged, ties included.
-18. Changing a color in the design or the backdrop to another that counts the same never changes the plan. README.md says what a color counts as, and rules 3 and 6 are about colors as they count.
+18. Changing a color in the design or the backdrop to another that counts the same never changes the plan. README.md says what a color counts as, and rules 3, 6 and 10 are about colors as they count.
 19. Where every color counts as itself, the plan is the same as it was before any colors counted as one, with or without flags.
 
 ## Other rules

@@ -52,7 +52,7 @@ fn main() -> Result<(), Box<dyn std::error::Error>> {
 - `fill` shows the whole picture. Its middle is at the center of the outline's area, where that shape would balance. The picture is upright, in proportion, and as large as it can be with all four corners inside the outline or on it. Seats outside it show the `backdrop`. To enlarge, move or shrink it, choose a placement, as below.
 - Whatever falls on a gap inside the outline is lost, such as on a stairway, a blocked seat or a hollow in the stand's edge. The picture isn't moved to avoid gaps, so look at the preview, and at `plan.marked_on_gaps`.
 - Lettering can vanish into its ground, so check `plan.unreadable`. It lists the seats that don't stand out, by their indexes in the stand, in rising order. `plan.lettering_count` is the number of usable seats in the lettering. Whether to buy cards or recolor the word is up to you.
-  - A usable seat in the lettering is unreadable if its card is under 1,000 steps from the card of its ground seat, whether because of a shortage, the stock or the artwork. Black to white is 10,000 steps.
+  - A usable seat in the lettering is unreadable if its card is under 1,000 steps from the card of its ground seat, whether because of a shortage, the stock or the artwork. Black to white is 10,000 steps, and any two blacks are 0 apart, as below.
   - Its ground seat is the nearest usable seat that isn't in the lettering, in any row, even one that shows the backdrop. That's measured between the middles of their patches, and any one of several that tie may be used. With no such seat, nothing is unreadable.
 - `fill` fails with `TooFewCards`, or with `BadView` if some seat isn't in front of a viewer who faces the middle of the stand. Malformed input, such as a position that isn't finite, is rejected as a `CallError`.
 - `project` returns the rectangle of the picture that each seat covers, for drawing a preview.

@@ -155,12 +155,14 @@ export fn fill_placed(
   cards = dealing.deal(requests, counts)
   bundles = bundles_of(stand.seats, cards, stock.size)
   lettering_count = requests.count(request => request.is_lettering())
-  palette = stock.map(supply => supply.color.shade())
-  unreadable = readability.unreadable_seats(requests, nearby.places_of(patches), cards, palette)
+  shades = palette_of(stock).shades
+  unreadable = readability.unreadable_seats(requests, nearby.places_of(patches), cards, shades)
   marked_count = design.pixels.count(pixel => pixel.is_lettering)
   marked_on_gaps = gaps.marked_on_gaps(design, stand.seats, patches)
   plan = Plan { cards, bundles, lettering_count, unreadable, zoom, marked_count, marked_on_gaps }
 }
+
+fn palette_of(stock: [Supply]) -> Palette { Palette.of(stock.map(supply => supply.color)) }
 
 fn requests_of(design: Design, seats: [Seat], patches: [Patch], stock: [Supply]) -> List<Request> {
   require patches.size == seats.size
@@ -173,7 +175,7 @@ fn requests_of(design: Design, seats: [Seat], patches: [Patch], stock: [Supply])
       and is_wish_for(request.wish, design, patches[seat], stock)
   }
 
-  palette = Palette.of(stock.map(supply => supply.color))
+  palette = palette_of(stock)
   turns = turns_of(patches)
   List.filled_by(patches.size, seat => Request {
     is_usable: not seats[seat].is_blocked,
