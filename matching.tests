@@ -11,6 +11,7 @@ fn rgb(r: u8, g: u8, b: u8) -> Rgb { Rgb { red: r, green: g, blue: b } }
 const black = rgb(0, 0, 0)
 const white = rgb(255, 255, 255)
 const blue = rgb(10, 50, 140)
+const red = rgb(200, 0, 0)
 const ink = rgb(35, 31, 32)
 
 fn marked(color: Rgb) -> Pixel { Pixel { color, is_lettering: true } }
@@ -75,6 +76,47 @@ test "with no black listed, a black gets the nearest card" {
 test "each batch of black keeps its own count and its own column" {
   stock = stock_of([(ink, 1), (black, 2), (blue, 10)])
   expect plan_for(line_of([marked(ink), marked(ink), marked(ink)]), stock).bundles["A"] == [1, 2, 0]
+}
+
+const short_of_red = stock_of([(red, 3_000), (white, 1_000)])
+
+fn red_design(width: Size, backdrop: Rgb) -> Design {
+  Design { width, height: 40, pixels: List.filled(width * 40, plain(red)), backdrop }
+}
+
+// Plans a wall of 100 by 40 in red, apart from the 25 columns on its left.
+fn plan_with_quarter(color: Rgb) -> Plan {
+  var design = red_design(100, red)
+  for index, edit pixel in design.pixels {
+    if index % 100 < 25 { pixel.color = color }
+  }
+
+  plan_on_wall(design, short_of_red, 100, 40, 0.5)
+}
+
+fn whites_in_quarter(plan: Plan) -> Int {
+  plan.cards.chunks(100).list().sum(row => row[..25].count(card => card == some(1)))
+}
+
+test "a red that's up to 3 levels off doesn't draw the shortage" {
+  plan = plan_with_quarter(each(rgb(201, 0, 0), rgb(197, 3, 3)))
+  expect whites_in_quarter(plan) == 249
+  expect plan == plan_with_quarter(red)
+}
+
+test "a red that's 4 levels off is a color of its own" {
+  expect whites_in_quarter(plan_with_quarter(rgb(204, 0, 0))) == 1_000
+}
+
+test "a backdrop that's one level off doesn't draw the shortage" {
+  expect plan_on_wall(red_design(50, rgb(201, 0, 0)), short_of_red, 100, 40, 0.5)
+    == plan_on_wall(red_design(50, red), short_of_red, 100, 40, 0.5)
+}
+
+test "two cards that are 2 levels apart each go to their own color" {
+  other = rgb(202, 0, 0)
+  plan = plan_for(line_of([plain(red), plain(other)]), stock_of([(other, 5), (red, 5)]))
+  expect plan.cards == [some(1), some(0)]
 }
 
 type Dark = u8 where it <= 45
