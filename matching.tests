@@ -145,6 +145,31 @@ test "artwork in any blacks gets black cards while they last, whatever else is i
   expect given.count(reference.is_black) == min(owned, 5)
 }
 
+fn nudged(color: Rgb, edit rng: random.Rng) -> Rgb {
+  levels = [color.red, color.green, color.blue].map(level => {
+    u8((Int(level) + rng.below(7) - 3).clamp(0, 255))
+  })
+
+  rgb(levels[0], levels[1], levels[2])
+}
+
+test "a picture that's up to 3 levels off its cards has its shortage spread like a flat one" (
+  color: Rgb,
+  short: u8,
+  is_lettering: Bool,
+  seed: Int,
+) {
+  replacement = Rgb { ..color, green: color.green +% 128 }
+  stock = stock_of([(color, 256 - u32(short)), (replacement, 256)])
+  pixels = List.filled(12 * 16, Pixel { color, is_lettering })
+  flat = Design { width: 12, height: 16, pixels, backdrop: color }
+
+  var uneven = copy flat, rng = random.new(seed)
+  uneven.backdrop = nudged(color, edit rng)
+  for edit pixel in uneven.pixels { pixel.color = nudged(color, edit rng) }
+  expect plan_on_wall(uneven, stock, 16, 16, 1.0) == plan_on_wall(flat, stock, 16, 16, 1.0)
+}
+
 // Colors that are drawn evenly seldom count as one. These are in clusters, and one cluster lies
 // across the edge of the blacks.
 fn random_color(edit rng: random.Rng) -> Rgb {

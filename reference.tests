@@ -32,8 +32,12 @@ pub fn is_black(color: Rgb) -> Bool { max(color.red, max(color.green, color.blue
 
 // Returns what a color counts as, if the stock lists these colors.
 pub fn counted(color: Rgb, listed: [Rgb]) -> Rgb {
-  for card in listed {
-    if is_black(card) and is_black(color) { return card }
+  blacks = listed.filter(is_black)
+  if is_black(color) and not blacks.is_empty() { return blacks[0] }
+
+  for card in listed.sorted_by(card => distance(color, card)) {
+    offsets = [Int(card.red) - color.red, Int(card.green) - color.green, Int(card.blue) - color.blue]
+    if offsets.all(offset => -3 <= offset <= 3) { return if is_black(card) { blacks[0] } else { card } }
   }
 
   color
