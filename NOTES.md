@@ -1,6 +1,10 @@
 # Notes
 
 ## Open questions
+**Which card is "the nearest", if several are within 3 of a color?** The ticket on colors doesn't say how that's measured. We use distance in Oklab, as for scores, but unrounded, so a card's own color is always nearest to it. Measuring in levels of red, green and blue would sometimes pick another card.
+
+**If the stock lists no black, can a black count as a card that's within 3 of it?** We read "any other color" as any that the rule on blacks doesn't settle, so it can. With cards of (46, 46, 46) and no black, (45, 45, 45) counts as that card.
+
 **Should lettering that's hard to see give way to background that's clear?** The ticket on seats that are hard to see says that the clear seats get a short color first, and doesn't mention lettering. SPEC.md and rule 3 say that lettering gets its colors before the background does. We kept that, so all of the lettering is served before any of the background. With the design `Ww`, one white card and seat 0 flagged, the white goes to seat 0. To give it to the clear seat, SPEC.md and rule 3 would have to change.
 
 ## Rules that must always hold
@@ -26,6 +30,7 @@
 
 ## Other rules
 - A color's score at a seat is a distance in Oklab, and lower is better. It's counted in whole steps, with 10,000 from black to white. Every seat in a group counts the same, however far away it is.
+- A color that's just too light to be a black, and whose nearest card within 3 is any batch of black, counts as the first black listed. A card with a count of 0 is still listed, under both rules on color.
 - A shortage in a fade moves each tone along to the next, so a seat may give up its own color to one that would look worse without it. It keeps its color if the swap would leave the two much further from the design in all.
 - Apart from lettering and flagged seats, the artist can't mark one area as more important than another. The backdrop has the same claim on a scarce color as the picture's background.
 - Blocked seats too have to be in front of the viewpoint, so leave out seats that aren't part of the mosaic.

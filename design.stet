@@ -4,7 +4,7 @@ part proofs/design
 
 import colors
 import vectors { Vec3, vec3 }
-import ./matching { Palette, counted }
+import ./matching { Palette }
 import ./projection { Patch, PixelCount }
 
 // A color in sRGB.
@@ -53,7 +53,7 @@ pub fn Design.wish_at(self, patch: Patch, palette: Palette) -> Wish {
   claim result.mismatches.size == palette.shades.size
   claim result.is_lettering == @is_lettering_under(patch)
   claim every color, card in palette.shades {
-    result.mismatches[color] == @mismatch_under(patch, card, palette.listed)
+    result.mismatches[color] == @mismatch_under(patch, card, palette)
   }
 
   samples = @samples_in(patch)
@@ -61,7 +61,7 @@ pub fn Design.wish_at(self, patch: Patch, palette: Palette) -> Wish {
 
   // A seat on a letter's edge shows either the letter or what's around it, so the other is ignored.
   shown = samples.filter(sample => sample.is_lettering == is_lettering)
-  runs = runs_of(shown, palette.listed)
+  runs = runs_of(shown, palette)
   Wish { is_lettering, mismatches: palette.shades.map(card => mismatch(runs, card)) }
 }
 
@@ -72,14 +72,17 @@ pub spec fn Design.is_lettering_under(self, patch: Patch) -> Bool {
 }
 
 // Only the points of the seat's own kind count, and there are at least 13 of those.
-pub spec fn Design.mismatch_under(self, patch: Patch, card: Shade, listed: [Rgb]) -> Int {
+pub spec fn Design.mismatch_under(self, patch: Patch, card: Shade, palette: Palette) -> Int {
   is_lettering = @is_lettering_under(patch)
-  mean_steps(@points_under(patch).filter(point => point.is_lettering == is_lettering), card, listed)
+  mean_steps(
+    @points_under(patch).filter(point => point.is_lettering == is_lettering),
+    card,
+    palette,
+  )
 }
 
-spec fn mean_steps(points: [Pixel], card: Shade, listed: [Rgb]) -> Int {
-  points.sum(point => steps_between(counted(point.color, listed).shade(), card))
-    / max(points.size, 1)
+spec fn mean_steps(points: [Pixel], card: Shade, palette: Palette) -> Int {
+  points.sum(point => steps_between(palette.shade_of(point.color), card)) / max(points.size, 1)
 }
 
 pub spec fn steps_between(a: Shade, b: Shade) -> Int {
@@ -125,18 +128,18 @@ fn Design.pixel_at(self, x: F64, y: F64) -> Pixel? {
 // Samples in a row that have one color. Most artwork is flat, so this saves converting each one.
 type Run { shade: Shade, size: Size }
 
-fn runs_of(samples: [Pixel], listed: [Rgb]) -> List<Run> {
+fn runs_of(samples: [Pixel], palette: Palette) -> List<Run> {
   claim result.sum(run => run.size) == samples.size
   claim every card: Shade {
     result.sum(run => run.size * steps_between(run.shade, card))
-      == samples.sum(sample => steps_between(counted(sample.color, listed).shade(), card))
+      == samples.sum(sample => steps_between(palette.shade_of(sample.color), card))
   } by {
-    runs_add_up(result, samples, listed, card)
+    runs_add_up(result, samples, palette, card)
   }
 
   samples
     .chunks_by(sample => sample.color)
-    .map(chunk => Run { shade: counted(chunk[0].color, listed).shade(), size: chunk.size })
+    .map(chunk => Run { shade: palette.shade_of(chunk[0].color), size: chunk.size })
 }
 
 // Returns the mean distance to the samples. The distance to their mean would be simpler, but would

@@ -6,44 +6,112 @@ import ./design { Rgb, Shade }
 // apart on cards.
 const brightest_black = 45
 
-// The colors of the stock, in its order.
-pub data Palette {
-  listed: List<Rgb>,
+// A drawing program may save a color with each channel this many levels off.
+const most_levels_off = 3
+
+// The colors of the stock, in its order. Finding a shade is slow, so theirs are kept.
+pub type Palette {
+  pub readonly listed: List<Rgb>,
+  own_shades: List<Shade>,
   // The shade that each one counts as.
-  shades: List<Shade>,
+  pub readonly shades: List<Shade>,
 }
+  claim @own_shades.size == @listed.size and @shades.size == @listed.size
+  claim every index, card in @listed { identical(@own_shades[index], card.shade()) }
+  claim every index, card in @listed { is_shade_of_card(@shades[index], card, @listed) }
 
 pub fn Palette.of(take listed: List<Rgb>) -> Palette {
-  claim result.listed == listed and result.shades.size == listed.size
-  claim every color, card in listed {
-    identical(result.shades[color], counted(card, listed).shade())
-  }
+  claim result.listed == listed
 
-  shades = listed.map(card => counted(card, listed).shade())
-  Palette { listed, shades }
+  own_shades = listed.map(card => card.shade())
+  shades = listed.map(card => {
+    if is_black(card) and listed.first_where(is_black) is some(first) {
+      first.shade()
+    } else {
+      card.shade()
+    }
+  })
+
+  Palette { listed, own_shades, shades }
 }
 
-// Returns the color that `color` counts as.
-pub fn counted(color: Rgb, listed: [Rgb]) -> Rgb {
-  // A black counts as the first black that's listed.
-  claim every index, card in listed {
-    if is_a_black(color) and is_a_black(card) and not listed[..index].any(is_a_black) {
-      result == card
+// Returns the shade that `color` counts as.
+pub fn Palette.shade_of(self, color: Rgb) -> Shade {
+  // A black counts as the first black that's listed. So two cards are only ever taken for one if
+  // both are blacks.
+  spec is_card = @listed.has(color) or (is_a_black(color) and @listed.any(is_a_black))
+  claim if is_card { is_shade_of_card(result, color, @listed) }
+
+  // Any other color counts as the nearest card that's within 3, and the rules go no further.
+  claim if not is_card {
+    if @listed.any(card => is_within_3(card, color)) {
+      any card in @listed {
+        is_nearest_within_3(card, color, @listed) and is_shade_of_card(result, card, @listed)
+      }
+    } else {
+      identical(result, color.shade())
     }
   }
 
-  // Nothing else changes.
-  claim result == color or (is_a_black(color) and listed.any(is_a_black))
+  if is_black(color) and @listed.find_where(is_black) is some(first) { return @shades[first] }
 
-  if not is_black(color) { return color }
-  listed.first_where(is_black) else color
+  shade = color.shade()
+  var nearest: Size? = none
+  for index, card in @listed {
+    invariant not @listed[..index].has(color)
+    invariant if nearest is some(best) {
+      best < index and is_nearest_within_3(@listed[best], color, @listed[..index])
+    } else {
+      not @listed[..index].any(seen => is_within_3(seen, color))
+    }
+
+    if not is_close(card, color) { continue }
+    if card == color { return @shades[index] }
+    if nearest is not some(other)
+        or gap(@own_shades[index], shade) < gap(@own_shades[other], shade) {
+      nearest = index
+    }
+  }
+
+  if nearest is some(index) { @shades[index] } else { shade }
 }
 
 fn is_black(color: Rgb) -> Bool {
   max(color.red, max(color.green, color.blue)) <= brightest_black
 }
 
-// This has its own numbers, so that a slip in the code can't change the rule too.
+fn is_close(a: Rgb, b: Rgb) -> Bool {
+  (Int(a.red) - b.red).abs() <= most_levels_off
+    and (Int(a.green) - b.green).abs() <= most_levels_off
+    and (Int(a.blue) - b.blue).abs() <= most_levels_off
+}
+
+// This isn't in whole steps, since colors that are a level apart may be under a step apart.
+fn gap(a: Shade, b: Shade) -> F64 { (a - b).length() }
+
+// The terms below state the rules with their own numbers, so that a slip in the code can't change
+// them too.
 spec fn is_a_black(color: Rgb) -> Bool {
   color.red <= 45 and color.green <= 45 and color.blue <= 45
+}
+
+spec fn is_shade_of_card(shade: Shade, card: Rgb, listed: [Rgb]) -> Bool {
+  if is_a_black(card) and listed.find_where(is_a_black) is some(first) {
+    identical(shade, listed[first].shade())
+  } else {
+    identical(shade, card.shade())
+  }
+}
+
+spec fn is_within_3(a: Rgb, b: Rgb) -> Bool {
+  -3 <= Int(a.red) - b.red <= 3
+    and -3 <= Int(a.green) - b.green <= 3
+    and -3 <= Int(a.blue) - b.blue <= 3
+}
+
+spec fn is_nearest_within_3(card: Rgb, color: Rgb, listed: [Rgb]) -> Bool {
+  is_within_3(card, color) and every other in listed {
+    not (is_within_3(other, color)
+      and (other.shade() - color.shade()).length() < (card.shade() - color.shade()).length())
+  }
 }

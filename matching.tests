@@ -8,6 +8,8 @@ import ./reference
 
 fn rgb(r: u8, g: u8, b: u8) -> Rgb { Rgb { red: r, green: g, blue: b } }
 
+fn gray(level: u8) -> Rgb { rgb(level, level, level) }
+
 const black = rgb(0, 0, 0)
 const white = rgb(255, 255, 255)
 const blue = rgb(10, 50, 140)
@@ -119,6 +121,28 @@ test "two cards that are 2 levels apart each go to their own color" {
   expect plan.cards == [some(1), some(0)]
 }
 
+fn counts_as(color: Rgb, other: Rgb, listed: [Rgb]) -> Bool {
+  Palette.of(listed).shade_of(color) == other.shade()
+}
+
+test "a color counts as the nearest of the cards that are within 3, even by under a step" {
+  expect counts_as(rgb(201, 0, 0), red, [rgb(204, 0, 0), red])
+  expect counts_as(rgb(2, 255, 0), rgb(3, 255, 0), [rgb(0, 255, 0), rgb(3, 255, 0)])
+
+  // The first of these is the nearer, but it's 4 levels off.
+  expect counts_as(red, rgb(203, 3, 3), [rgb(200, 0, 4), rgb(203, 3, 3)])
+}
+
+test "a color that's near a later batch of black counts as the first" {
+  expect counts_as(gray(47), black, [white, black, gray(44)])
+  expect counts_as(gray(47), gray(48), [white, black, gray(44), gray(48)])
+}
+
+test "a black that's near a lighter card counts as it only if no black is listed" {
+  expect counts_as(gray(45), gray(46), [gray(46)])
+  expect counts_as(gray(45), black, [gray(46), black])
+}
+
 type Dark = u8 where it <= 45
 
 test "artwork in any blacks gets black cards while they last, whatever else is in the box" (
@@ -190,6 +214,15 @@ fn random_mosaic(edit rng: random.Rng) -> (Design, List<Supply>) {
 
   for _ in 0..24 { stock[rng.below(stock.size)].count += 1 }
   (Design { width, height, pixels, backdrop: random_color(edit rng) }, stock)
+}
+
+test "each color counts as what the slow model says" (seed: Int) {
+  var rng = random.new(seed)
+  (design, stock) = random_mosaic(edit rng)
+  listed = stock.map(supply => supply.color)
+  for color in design.pixels.map(pixel => pixel.color) + listed {
+    expect counts_as(color, reference.counted(color, listed), listed)
+  }
 }
 
 test "changing colors to others that count the same never changes the plan" (seed: Int) {

@@ -5,7 +5,7 @@ part proofs/mosaic
 import ./dealing { Request }
 import ./design { Design, Rgb, Wish }
 import ./gaps
-import ./matching { Palette, counted }
+import ./matching { Palette }
 import ./nearby
 import ./placement { BadPin, Placed, Placement, place }
 import ./projection { BadView, Patch, Point, Seat, Stand }
@@ -112,9 +112,9 @@ export fn fill_placed(
   claim if succeeds
       and place(design, stand, viewpoint, placement) returns projected
       and requests_of(design, stand.seats, projected.patches, stock) returns asked
-      and nearby.places_of(projected.patches) returns places {
-    listed = stock.map(supply => supply.color)
-    shades = listed.map(color => counted(color, listed).shade())
+      and nearby.places_of(projected.patches) returns places
+      and palette_of(stock) returns palette {
+    shades = stock.map(supply => palette.shade_of(supply.color))
     readability.is_list_for(plan.unreadable, asked, places, plan.cards, shades)
   }
 
@@ -162,7 +162,11 @@ export fn fill_placed(
   plan = Plan { cards, bundles, lettering_count, unreadable, zoom, marked_count, marked_on_gaps }
 }
 
-fn palette_of(stock: [Supply]) -> Palette { Palette.of(stock.map(supply => supply.color)) }
+fn palette_of(stock: [Supply]) -> Palette {
+  claim result.listed == stock.map(supply => supply.color)
+
+  Palette.of(stock.map(supply => supply.color))
+}
 
 fn requests_of(design: Design, seats: [Seat], patches: [Patch], stock: [Supply]) -> List<Request> {
   require patches.size == seats.size
@@ -172,7 +176,7 @@ fn requests_of(design: Design, seats: [Seat], patches: [Patch], stock: [Supply])
   claim result.size == seats.size and every seat, request in result {
     request.is_usable == not seats[seat].is_blocked
       and request.is_hard_to_see == seats[seat].is_hard_to_see
-      and is_wish_for(request.wish, design, patches[seat], stock)
+      and is_wish_for(request.wish, design, patches[seat], palette_of(stock))
   }
 
   palette = palette_of(stock)
@@ -185,13 +189,11 @@ fn requests_of(design: Design, seats: [Seat], patches: [Patch], stock: [Supply])
   })
 }
 
-spec fn is_wish_for(wish: Wish, design: Design, patch: Patch, stock: [Supply]) -> Bool {
-  listed = stock.map(supply => supply.color)
+spec fn is_wish_for(wish: Wish, design: Design, patch: Patch, palette: Palette) -> Bool {
   wish.is_lettering == design.is_lettering_under(patch)
-    and wish.mismatches.size == stock.size
-    and every color, supply in stock {
-      wish.mismatches[color]
-        == design.mismatch_under(patch, counted(supply.color, listed).shade(), listed)
+    and wish.mismatches.size == palette.listed.size
+    and every color, card in palette.listed {
+      wish.mismatches[color] == design.mismatch_under(patch, palette.shade_of(card), palette)
     }
 }
 

@@ -36,8 +36,14 @@ pub fn counted(color: Rgb, listed: [Rgb]) -> Rgb {
   if is_black(color) and not blacks.is_empty() { return blacks[0] }
 
   for card in listed.sorted_by(card => distance(color, card)) {
-    offsets = [Int(card.red) - color.red, Int(card.green) - color.green, Int(card.blue) - color.blue]
-    if offsets.all(offset => -3 <= offset <= 3) { return if is_black(card) { blacks[0] } else { card } }
+    offsets = [
+      Int(card.red) - color.red,
+      Int(card.green) - color.green,
+      Int(card.blue) - color.blue,
+    ]
+    if offsets.all(offset => -3 <= offset <= 3) {
+      return if is_black(card) { blacks[0] } else { card }
+    }
   }
 
   color

@@ -61,6 +61,39 @@ fn a_whole_stadium_uses_every_card() {
 }
 
 #[test]
+fn colors_that_count_as_one_add_little_time() {
+    // Each of eight bands has a color of the stock, and half of the bands are short of theirs.
+    let color_of = |band: usize| {
+        let Rgb { red, green, blue } = noise(band);
+        Rgb { red: red.min(252), green: green.min(252), blue: blue.min(252) }
+    };
+    let stock: Vec<Supply> = (0..8)
+        .map(|band| Supply { color: color_of(band), count: [5_000, 25_000][band % 2] })
+        .collect();
+
+    let (mut design, stand) = (photograph(), stand());
+    let mut plan_with = |levels_off: u8| {
+        for (index, pixel) in design.pixels.iter_mut().enumerate() {
+            let Rgb { red, green, blue } = color_of(index % 4096 / 512);
+            let off = noise(index).red % (levels_off + 1);
+            pixel.color = Rgb { red: red + off, green, blue: blue + levels_off - off };
+        }
+
+        let mut plan = Plan::with_defaults();
+        let start = Instant::now();
+        fill(&mut plan, &design, &stand, &Point { x: 150.0, y: -200.0, z: 30.0 }, &stock).unwrap();
+        (plan, start.elapsed())
+    };
+
+    let ((flat, plain), (uneven, time)) = (plan_with(0), plan_with(3));
+    println!("uneven colors took {time:.2?}, and flat ones {plain:.2?}");
+    assert!(uneven == flat);
+
+    // The aim is a few tenths of a second more. This leaves room for a busy machine.
+    assert!(time < 3 * plain + Duration::from_secs(2), "{time:?}");
+}
+
+#[test]
 fn flags_add_little_time() {
     let (design, mut stand) = (photograph(), stand());
     let viewpoint = Point { x: 150.0, y: -200.0, z: 30.0 };
