@@ -3,6 +3,7 @@
 use club::print::packing_list;
 use club::sample::{COLOR_NAMES, YELLOW};
 use std::collections::BTreeMap;
+use std::ops::Range;
 use stet_mosaic::{fill, Card, Design, Pixel, Plan, Point, Rgb, Seat, Stand, Supply};
 
 #[test]
@@ -135,4 +136,47 @@ fn lettering_on_gaps_comes_after_the_total_and_before_the_warning() {
         "Warning: 1 of 2 lettering seats don't stand out.",
     ];
     assert_eq!(packing_list(&plan, &COLOR_NAMES[..1]).lines().collect::<Vec<_>>(), expected);
+}
+
+const NO_LETTERING: &str = "Warning: no seat is in the lettering.";
+
+/// Plans a white design of 15 by 5 on three seats, with some columns black and marked. White is
+/// color 1.
+fn plan_with_stroke(columns: Range<usize>, is_blocked: [bool; 3]) -> Plan {
+    let [black, white] = [0, 255].map(|level| Rgb { red: level, green: level, blue: level });
+    let pixels = (0..75).map(|at| columns.contains(&(at % 15))).map(|is_lettering| Pixel {
+        color: if is_lettering { black } else { white },
+        is_lettering,
+    });
+    let design = Design { width: 15, height: 5, pixels: pixels.collect(), backdrop: white };
+    let seats = [0, 1, 2].map(|index| Seat {
+        row: "A01".into(),
+        position: Point { x: index as f64, y: 100.0, z: 0.0 },
+        is_blocked: is_blocked[index],
+        is_hard_to_see: false,
+    });
+    let stand = Stand { seats: seats.to_vec(), card: Card { width: 1.0, height: 1.0, lift: 0.0 } };
+    let stock = [black, white].map(|color| Supply { color, count: 10 });
+
+    let mut plan = Plan::with_defaults();
+    fill(&mut plan, &design, &stand, &Point { x: 1.0, y: 0.0, z: 0.0 }, &stock).unwrap();
+    plan
+}
+
+fn lines_after_total(plan: &Plan) -> Vec<String> {
+    let list = packing_list(plan, &COLOR_NAMES[..2]);
+    assert!(list.ends_with('\n'));
+    list.lines().skip_while(|line| !line.starts_with("total")).skip(1).map(String::from).collect()
+}
+
+#[test]
+fn the_list_warns_of_a_word_that_is_too_thin_for_any_seat() {
+    let thin = plan_with_stroke(7..8, [false; 3]);
+    assert_eq!(thin.cards, [Some(1); 3]);
+    assert_eq!(lines_after_total(&thin), [NO_LETTERING]);
+
+    let thick = plan_with_stroke(6..9, [false; 3]);
+    assert_eq!(thick.cards, [Some(1), Some(0), Some(1)]);
+    assert!(lines_after_total(&thick).is_empty());
+    assert!(lines_after_total(&plan_with_stroke(0..0, [false; 3])).is_empty());
 }
