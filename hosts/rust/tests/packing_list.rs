@@ -180,3 +180,25 @@ fn the_list_warns_of_a_word_that_is_too_thin_for_any_seat() {
     assert!(lines_after_total(&thick).is_empty());
     assert!(lines_after_total(&plan_with_stroke(0..0, [false; 3])).is_empty());
 }
+
+#[test]
+fn the_list_ends_with_a_warning_just_when_a_marked_word_gets_no_cards() {
+    for start in 0..15 {
+        for end in start..=15 {
+            for blocked in 0..8 {
+                let plan = plan_with_stroke(start..end, [1, 2, 4].map(|bit| blocked & bit != 0));
+                let mut expected = Vec::new();
+                if plan.marked_on_gaps > 0 {
+                    let (on_gaps, marked) = (plan.marked_on_gaps, 5 * (end - start));
+                    expected.push(format!("Lettering on gaps: {on_gaps} of {marked} pixels."));
+                }
+
+                if start < end && !plan.cards.contains(&Some(0)) {
+                    expected.push(NO_LETTERING.into());
+                }
+
+                assert_eq!(lines_after_total(&plan), expected, "{start}..{end}, {blocked:03b}");
+            }
+        }
+    }
+}
