@@ -9,7 +9,7 @@ This builds the crate, prints the packing list for a sample stand of 8,000 seats
 stet build --lib rust mosaic.stet -o dist/rust
 cargo run --manifest-path hosts/rust/Cargo.toml -- dist/preview.svg
 ```
-After its total, the list says how much of the lettering is on gaps, if any is. It ends with a warning if some of the lettering can't be read. The caller is in hosts/rust, and test/hosts.sh runs its tests.
+After its total, the list says how much of the lettering is on gaps, if any is. It ends with a warning if some of the lettering can't be read, or if some pixel is marked and no usable seat is in the lettering. The caller is in hosts/rust, and test/hosts.sh runs its tests.
 
 ## Use it
 Add `stet_mosaic = { path = "dist/rust" }` to your dependencies, with the path to that folder.
@@ -126,7 +126,7 @@ A point that isn't finite, or a zoom that isn't finite and over 0, is rejected a
 For 120,000 seats and an 8-megapixel photograph, with no card to spare, it took 0.5 s with 8 colors, and 2 s and 250 MB with 32. With 120 colors it took 15 s and 1.1 GB. A stock that has dozens of tones of one hue takes a few times as long. Flagging the back rows, or seats at random, added no time. Finding the unreadable seats adds under 0.1 s, or about a second for a contrived stand whose ground is a ring around tightly packed lettering. A placement and its counts add under 0.1 s, however many pixels are marked, or 0.2 s for a pinned picture that's one pixel wide.
 
 ## Limits
-- **A thin stroke may be lost,** since a seat is in the lettering only when most of its card is. `plan.unreadable` doesn't report that. Draw strokes at least as wide as the distance from one seat to the next, and at least 3/5 as wide as a card. For a level stroke, use the distance between rows as it's seen, and the card's height.
+- **A thin stroke may be lost,** since a seat is in the lettering only when most of its card is. `plan.unreadable` doesn't report that. If all of the lettering is lost, `plan.lettering_count` is 0 though `plan.marked_count` isn't, and the packing list warns of it. Draw strokes at least as wide as the distance from one seat to the next, and at least 3/5 as wide as a card. For a level stroke, use the distance between rows as it's seen, and the card's height.
 - **Cards are taken not to hide each other,** since the input says nothing of roofs or overhangs. It's up to you to flag the seats that are hard to see, and to block those that can't be seen. Otherwise they may get a scarce color like any other.
 
 ## What's proved
@@ -179,7 +179,7 @@ These rules hold for `fill_placed`, and for `fill`, which is proved to match it 
 - Which of several equally good plans is chosen: that it's as it was before seats could be flagged, and that flagging blocked seats, or every seat, doesn't change it.
 - That a new plan doesn't depend on the old one.
 - That `fill` and `fill_placed` finish, and don't panic.
-- The Rust caller, with its packing list's columns, its line about gaps and its warning.
+- The Rust caller, with its packing list's columns, its line about gaps and its warnings.
 
 ## What's checked as it runs
 - Input from Rust: that positions and pinned points are finite, sizes and zooms are finite and over 0, and a design has all of its pixels.

@@ -5,7 +5,8 @@ use stet_mosaic::{Patch, Plan, Rgb, Supply};
 const MIN_COLUMN_WIDTH: usize = 8;
 
 /// A table for the people who pack the bundles, with a line for each row and a total. It goes on to
-/// say if some of the lettering falls on gaps, and ends with a warning if some can't be read.
+/// say if some of the lettering falls on gaps, and ends with a warning if some can't be read, or if
+/// no seat shows any of it.
 pub fn packing_list(plan: &Plan, color_names: &[&str]) -> String {
     let totals: Vec<usize> = (0..color_names.len())
         .map(|color| plan.bundles.values().map(|bundle| bundle[color]).sum())
@@ -26,6 +27,10 @@ fn gaps(plan: &Plan) -> String {
 }
 
 fn warning(plan: &Plan) -> String {
+    if plan.marked_count > 0 && plan.lettering_count == 0 {
+        return "Warning: no seat is in the lettering.\n".into();
+    }
+
     if plan.unreadable.is_empty() {
         return String::new();
     }
