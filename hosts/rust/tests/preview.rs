@@ -1,0 +1,107 @@
+//! Reads back the picture that the club is shown.
+
+use club::print::preview;
+use stet_mosaic::{
+    fill_placed, place, Card, Design, Patch, Pin, Pixel, Placement, Plan, Point, Rgb, Seat, Stand,
+    Supply,
+};
+
+const RED: Rgb = Rgb { red: 200, green: 0, blue: 0 };
+const BLACK: Rgb = Rgb { red: 0, green: 0, blue: 0 };
+
+/// Each rectangle is its left, top, width and height.
+struct Drawing {
+    frame: [f64; 4],
+    cards: Vec<([f64; 4], String)>,
+}
+
+fn attribute<'a>(tag: &'a str, name: &str) -> &'a str {
+    tag.split_once(&format!(" {name}='")).unwrap().1.split_once('\'').unwrap().0
+}
+
+/// A viewer may keep a number in 32 bits, so that's all that is read.
+fn number(text: &str) -> f64 {
+    let number: f32 = text.parse().unwrap();
+    assert!(number.is_finite(), "{text}");
+    number.into()
+}
+
+fn read(svg: &str) -> Drawing {
+    assert!(svg.starts_with("<svg ") && svg.ends_with("</svg>\n"));
+    let frame: Vec<f64> = attribute(svg, "viewBox").split(' ').map(number).collect();
+    let cards = svg.split("<rect").skip(1).map(|tag| {
+        let rectangle = ["x", "y", "width", "height"].map(|name| number(attribute(tag, name)));
+        (rectangle, attribute(tag, "fill").into())
+    });
+
+    Drawing { frame: frame.try_into().unwrap(), cards: cards.collect() }
+}
+
+fn seat_at(x: f64, y: f64, z: f64) -> Seat {
+    Seat { row: "A".into(), position: Point { x, y, z }, is_blocked: false, is_hard_to_see: false }
+}
+
+fn design_of(width: usize, height: usize, color_at: impl Fn(usize) -> Rgb) -> Design {
+    let pixels =
+        (0..width * height).map(|at| Pixel { color: color_at(at % width), is_lettering: false });
+    Design { width, height, pixels: pixels.collect(), backdrop: BLACK }
+}
+
+fn drawn(
+    design: &Design,
+    stand: &Stand,
+    viewpoint: &Point,
+    stock: &[Supply],
+    placement: &Placement,
+) -> (Plan, Vec<Patch>, Drawing) {
+    let mut plan = Plan::with_defaults();
+    fill_placed(&mut plan, design, stand, viewpoint, stock, placement).unwrap();
+    let patches = place(design, stand, viewpoint, placement).unwrap().patches;
+    let drawing = read(&preview(&plan, &patches, stock));
+    (plan, patches, drawing)
+}
+
+#[test]
+fn every_card_shows_though_the_design_has_two_pixels() {
+    let seats = (0..18_000).map(|index| {
+        let (row, place) = (f64::from(index / 450), f64::from(index % 450));
+        seat_at(0.5 * (place - 224.5), 0.8 * row, 0.5 * row)
+    });
+    let stand = Stand { seats: seats.collect(), card: Card { width: 0.5, height: 0.5, lift: 2.0 } };
+    let design = design_of(2, 1, |column| [RED, BLACK][column]);
+    let stock = [RED, BLACK].map(|color| Supply { color, count: 9_000 });
+    let viewpoint = Point { x: 0.0, y: -100.0, z: 20.0 };
+
+    let (_, _, drawing) = drawn(&design, &stand, &viewpoint, &stock, &Placement::Full);
+    let shown = drawing.cards.iter().filter(|([.., width, height], _)| width.min(*height) > 0.0);
+    assert_eq!(shown.count(), 18_000);
+}
+
+#[test]
+fn three_cards_fill_the_frame_at_any_zoom() {
+    let seats = [0.0, 1.0, 2.0].map(|x| seat_at(x, 100.0, 0.0)).to_vec();
+    let stand = Stand { seats, card: Card { width: 1.0, height: 1.0, lift: 0.0 } };
+    let (design, stock) = (design_of(3, 1, |_| RED), [Supply { color: RED, count: 3 }]);
+    for zoom in [10.0, 1_000.0] {
+        let pinned = Placement::Pinned(Pin { seat: 1, x: 1.5, y: 0.5, zoom });
+        let (_, _, drawing) =
+            drawn(&design, &stand, &Point { x: 1.0, y: 0.0, z: 0.0 }, &stock, &pinned);
+
+        let [left, top, width, side] = drawing.frame;
+        let is_near = |a: f64, b: f64| (a - b).abs() < side / 100.0;
+        assert!(is_near(width, 3.0 * side), "{:?}", drawing.frame);
+        assert_eq!(drawing.cards.len(), 3);
+        for (index, (card, fill)) in drawing.cards.iter().enumerate() {
+            let square = [left + index as f64 * side, top, side, side];
+            assert!(card.iter().zip(square).all(|(&a, b)| is_near(a, b)), "{card:?}");
+            assert_eq!(fill, "rgb(200,0,0)");
+        }
+    }
+}
+
+#[test]
+fn with_no_seats_the_drawing_is_empty() {
+    let drawing = read(&preview(&Plan::with_defaults(), &[], &[]));
+    assert!(drawing.cards.is_empty());
+    assert_eq!(drawing.frame, [0.0; 4]);
+}
