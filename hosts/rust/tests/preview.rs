@@ -1,6 +1,7 @@
 //! Reads back the picture that the club is shown.
 
 use club::print::preview;
+use club::sample;
 use stet_mosaic::{
     fill_placed, place, Card, Design, Patch, Pin, Pixel, Placement, Plan, Point, Rgb, Seat, Stand,
     Supply,
@@ -104,4 +105,76 @@ fn with_no_seats_the_drawing_is_empty() {
     let drawing = read(&preview(&Plan::with_defaults(), &[], &[]));
     assert!(drawing.cards.is_empty());
     assert_eq!(drawing.frame, [0.0; 4]);
+}
+
+/// Checks that one scale takes the patches' bounds to the frame, and each usable patch to its card.
+fn assert_in_place(plan: &Plan, patches: &[Patch], stock: &[Supply], drawing: &Drawing) {
+    let least = |of: fn(&Patch) -> f64| patches.iter().map(of).reduce(f64::min).unwrap();
+    let (left, top) = (least(|patch| patch.left), least(|patch| patch.top));
+    let (right, bottom) = (-least(|patch| -patch.right), -least(|patch| -patch.bottom));
+    let [x, y, width, height] = drawing.frame;
+    let scale = width / (right - left);
+    assert!((scale * (bottom - top) / height - 1.0).abs() < 1e-6, "{:?}", drawing.frame);
+
+    let usable: Vec<_> = patches
+        .iter()
+        .zip(&plan.cards)
+        .filter_map(|(patch, card)| Some((patch, (*card)?)))
+        .collect();
+    assert_eq!(drawing.cards.len(), usable.len());
+    for ((patch, color), (card, fill)) in usable.into_iter().zip(&drawing.cards) {
+        let Rgb { red, green, blue } = stock[color].color;
+        assert_eq!(*fill, format!("rgb({red},{green},{blue})"));
+        for (start, size, from, to) in [
+            (card[0] - x, card[2], patch.left - left, patch.right - left),
+            (card[1] - y, card[3], patch.top - top, patch.bottom - top),
+        ] {
+            let error = (start - scale * from).abs().max((start + size - scale * to).abs());
+            assert!(error < scale * (to - from) / 100.0, "{patch:?} is drawn as {card:?}");
+        }
+    }
+}
+
+#[test]
+fn each_card_is_in_its_place_whatever_the_design_and_the_placement() {
+    let mut placements = vec![Placement::Whole, Placement::Full];
+    for zoom in [1e-200, 1e-3, 1.0, 10.0, 1e3, 1e7] {
+        for (x, y) in [(0.5, 0.5), (4_000.0, 900.0), (-700.0, -30.0)] {
+            placements.push(Placement::Pinned(Pin { seat: 7, x, y, zoom }));
+        }
+    }
+
+    // The seats on the left and in the top row are blocked, and the frame still goes around them.
+    let mut seats: Vec<Seat> = sample::stand().seats.into_iter().step_by(29).collect();
+    for seat in &mut seats {
+        seat.is_blocked |= seat.position.x < -40.0 || seat.row.ends_with("48");
+    }
+
+    let stock = sample::stock();
+    for (width, height) in [(1, 1), (2, 1), (1, 3_000), (400, 100), (100_000, 1)] {
+        let design = design_of(width, height, |column| stock[column * 6 / width].color);
+        for (card_width, card_height) in [(0.5, 0.5), (0.01, 3.0), (3.0, 0.01)] {
+            let card = Card { width: card_width, height: card_height, lift: 2.0 };
+            let stand = Stand { seats: seats.clone(), card };
+            for placement in &placements {
+                let (plan, patches, drawing) =
+                    drawn(&design, &stand, &sample::VIEWPOINT, &stock, placement);
+                assert_in_place(&plan, &patches, &stock, &drawing);
+            }
+        }
+    }
+}
+
+#[test]
+fn the_drawing_has_only_finite_numbers_however_large_or_small_the_patches_are() {
+    let plan = Plan { cards: vec![Some(0); 2], ..Plan::with_defaults() };
+    let square = |from, to| Patch { left: from, top: from, right: to, bottom: to };
+    let drawing_of = |patches: [Patch; 2]| read(&preview(&plan, &patches, &sample::stock()));
+
+    // These are further apart than the largest float.
+    let apart = drawing_of([square(-1.5e308, -0.5e308), square(0.5e308, 1.5e308)]);
+    assert!((apart.frame[2] / apart.cards[1].0[2] - 3.0).abs() < 0.01);
+
+    // A pin that's far enough away rounds every patch to the same point.
+    assert_eq!(drawing_of([square(1e300, 1e300), square(1e300, 1e300)]).frame, [0.0; 4]);
 }
