@@ -27,6 +27,7 @@
 17. With no seat flagged, and where every color counts as itself, every plan is the same as it was before seats could be flagged, ties included.
 18. Changing a color in the design or the backdrop to another that counts the same never changes the plan. README.md says what a color counts as, and rules 3, 6 and 10 are about colors as they count.
 19. Where every color counts as itself, the plan is the same as it was before any colors counted as one, with or without flags.
+20. The sample caller's drawing shows each usable seat's card in its place, whatever the design's size or the zoom. Its frame is the smallest rectangle around all of the patches, blocked seats included, and each card's edges are its patch's, to within a hundredth of its width and height.
 
 ## Other rules
 - A color's score at a seat is a distance in Oklab, and lower is better. It's counted in whole steps, with 10,000 from black to white. Every seat in a group counts the same, however far away it is.
@@ -37,6 +38,7 @@
 - The viewer faces the mean position of the cards, with a level horizon. Cards are taken to face the viewer.
 - Seats with the same `row` text share a bundle. A row whose seats are all blocked has a bundle of zeros.
 - In the sample caller's packing list, a column is 8 characters wide, or wider if its names or counts need it. An accented letter is one character, even if its accent is a separate code point.
+- The drawing is 1,000 units along its longer side. With no seats it's empty, and its frame has no size. It's only as exact as the patches, so a pin whose zoom or point is so extreme that rounding leaves a patch no width draws that card with none.
 - The millionth of a pixel that counts as inside is a pixel of the placed picture, and is measured straight out from each edge. Full doesn't use it to grow: it stops where the lettering touches the outline.
 - A stand that's within a billionth of its size of looking like a rectangle is fitted as one under Whole. So a picture that's over 1,000 pixels across can be out of such a stand by a few millionths of a pixel. Whole's patches mustn't change, so this counts as rounding in rules 8 and 12.
 - If Full would enlarge the picture by under a millionth of a pixel, it gives exactly what Whole does.

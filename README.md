@@ -9,7 +9,7 @@ This builds the crate, prints the packing list for a sample stand of 8,000 seats
 stet build --lib rust mosaic.stet -o dist/rust
 cargo run --manifest-path hosts/rust/Cargo.toml -- dist/preview.svg
 ```
-After its total, the list says how much of the lettering is on gaps, if any is. It ends with a warning if some of the lettering can't be read, or if some pixel is marked and no usable seat is in the lettering. The caller is in hosts/rust, and test/hosts.sh runs its tests.
+After its total, the list says how much of the lettering is on gaps, if any is. It ends with a warning if some of the lettering can't be read, or if some pixel is marked and no usable seat is in the lettering. The picture's frame fits tightly around all of the seats, whatever the design's size or the zoom. The caller is in hosts/rust, and test/hosts.sh runs its tests.
 
 ## Use it
 Add `stet_mosaic = { path = "dist/rust" }` to your dependencies, with the path to that folder.
@@ -179,7 +179,7 @@ These rules hold for `fill_placed`, and for `fill`, which is proved to match it 
 - Which of several equally good plans is chosen: that it's as it was before seats could be flagged, and that flagging blocked seats, or every seat, doesn't change it.
 - That a new plan doesn't depend on the old one.
 - That `fill` and `fill_placed` finish, and don't panic.
-- The Rust caller, with its packing list's columns, its line about gaps and its warnings.
+- The Rust caller, with its packing list's columns, its line about gaps and its warnings, and where its drawing puts the frame and each card.
 
 ## What's checked as it runs
 - Input from Rust: that positions and pinned points are finite, sizes and zooms are finite and over 0, and a design has all of its pixels.

@@ -4,6 +4,9 @@ use stet_mosaic::{Patch, Plan, Rgb, Supply};
 
 const MIN_COLUMN_WIDTH: usize = 8;
 
+/// The longer side of a preview's frame, in its own units.
+const FRAME_SIZE: f64 = 1000.0;
+
 /// A table for the people who pack the bundles, with a line for each row and a total. It goes on to
 /// say if some of the lettering falls on gaps, and ends with a warning if some can't be read, or if
 /// no seat shows any of it.
@@ -72,28 +75,46 @@ fn width_of(text: &str) -> usize {
     text.chars().filter(|c| !('\u{300}'..='\u{36f}').contains(c)).count()
 }
 
-/// An SVG picture of the cards, each drawn at its seat's patch.
+/// An SVG picture of the cards, each drawn at its seat's patch. Its frame is the smallest rectangle
+/// around all of the patches.
 pub fn preview(plan: &Plan, patches: &[Patch], stock: &[Supply]) -> String {
-    let left = patches.iter().map(|patch| patch.left).fold(0.0, f64::min);
-    let top = patches.iter().map(|patch| patch.top).fold(0.0, f64::min);
-    let width = patches.iter().map(|patch| patch.right).fold(0.0, f64::max) - left;
-    let height = patches.iter().map(|patch| patch.bottom).fold(0.0, f64::max) - top;
+    let frame = bounds_of(patches);
+
+    // A viewer may keep only seven digits, so lengths are measured from the frame's corner and in
+    // proportion to it, and not in pixels. They're halved so that they can't overflow.
+    let half = |from: f64, to: f64| to / 2.0 - from / 2.0;
+    let longest = half(frame.left, frame.right).max(half(frame.top, frame.bottom));
+    let length = |from, to| if longest > 0.0 { half(from, to) / longest * FRAME_SIZE } else { 0.0 };
+
     let mut svg = format!(
-        "<svg xmlns='http://www.w3.org/2000/svg' style='background:#555' \
-         viewBox='{left:.2} {top:.2} {width:.2} {height:.2}'>\n"
+        "<svg xmlns='http://www.w3.org/2000/svg' style='background:#555' viewBox='0 0 {} {}'>\n",
+        length(frame.left, frame.right),
+        length(frame.top, frame.bottom),
     );
 
     for (patch, card) in patches.iter().zip(&plan.cards) {
         let Some(color) = *card else { continue };
         let Rgb { red, green, blue } = stock[color].color;
         svg += &format!(
-            "<rect x='{:.2}' y='{:.2}' width='{:.2}' height='{:.2}' fill='rgb({red},{green},{blue})'/>\n",
-            patch.left,
-            patch.top,
-            patch.right - patch.left,
-            patch.bottom - patch.top,
+            "<rect x='{}' y='{}' width='{}' height='{}' fill='rgb({red},{green},{blue})'/>\n",
+            length(frame.left, patch.left),
+            length(frame.top, patch.top),
+            length(patch.left, patch.right),
+            length(patch.top, patch.bottom),
         );
     }
 
     svg + "</svg>\n"
+}
+
+/// With no patches, this has no size.
+fn bounds_of(patches: &[Patch]) -> Patch {
+    let bounds = patches.iter().cloned().reduce(|a, b| Patch {
+        left: a.left.min(b.left),
+        top: a.top.min(b.top),
+        right: a.right.max(b.right),
+        bottom: a.bottom.max(b.bottom),
+    });
+
+    bounds.unwrap_or(Patch { left: 0.0, top: 0.0, right: 0.0, bottom: 0.0 })
 }
