@@ -169,6 +169,21 @@ test "artwork in any blacks gets black cards while they last, whatever else is i
   expect given.count(reference.is_black) == min(owned, 5)
 }
 
+test "a shortage of black falls on the same seats, however it's split into batches" (
+  counts: [u8; 3],
+  is_lettering: Bool,
+) {
+  (first, second, third) = (u32(counts[0] / 3), u32(counts[1] / 3), u32(counts[2] / 3))
+  whole = stock_of([(ink, first + second + third), (blue, 256)])
+  split = stock_of([(ink, first), (blue, 256), (black, second), (gray(45), third)])
+  design = line_of([Pixel { color: gray(20), is_lettering }])
+  replaced = [whole, split].map(stock => {
+    plan_on_wall(design, stock, 16, 16, 1.0).cards.map(card => card == some(1))
+  })
+
+  expect replaced[0] == replaced[1]
+}
+
 fn nudged(color: Rgb, edit rng: random.Rng) -> Rgb {
   levels = [color.red, color.green, color.blue].map(level => {
     u8((Int(level) + rng.below(7) - 3).clamp(0, 255))
