@@ -16,6 +16,8 @@ proof fn runs_add_up(runs: [Run], samples: [Pixel], palette: Palette, card: Shad
   if samples.size > 0 {
     first = runs[0]
     runs_add_up(runs[1..], samples[first.size..], palette, card)
+
+    // A run has one color, so each of its samples adds the same amount.
     prove every sample in samples[..first.size] { sample.color == samples[0].color }
     prove every n in 0..=first.size {
       samples[..n].sum(sample => steps_between(palette.shade_of(sample.color), card))
