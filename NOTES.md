@@ -5,8 +5,6 @@
 
 **If the stock lists no black, can a black count as a card that's within 3 of it?** We read "any other color" as any that the rule on blacks doesn't settle, so it can. With cards of (46, 46, 46) and no black, (45, 45, 45) counts as that card.
 
-**Should lettering that's hard to see give way to background that's clear?** The ticket on seats that are hard to see says that the clear seats get a short color first, and doesn't mention lettering. SPEC.md and rule 3 say that lettering gets its colors before the background does. We kept that, so all of the lettering is served before any of the background. With the design `Ww`, one white card and seat 0 flagged, the white goes to seat 0. To give it to the clear seat, SPEC.md and rule 3 would have to change.
-
 ## Rules that must always hold
 1. Every usable seat gets exactly one card, and a blocked seat gets none.
 2. The plan never uses more cards of a color than the club owns.

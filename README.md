@@ -123,11 +123,15 @@ A point that isn't finite, or a zoom that isn't finite and over 0, is rejected a
 4. `BadPin::LetteringOffStand`, with the number of marked pixels that aren't wholly inside the outline.
 
 ## Speed
-For 120,000 seats and an 8-megapixel photograph, with no card to spare, it took 0.5 s with 8 colors, and 2 s and 250 MB with 32. With 120 colors it took 15 s and 1.1 GB. A stock that has dozens of tones of one hue takes a few times as long. Flagging the back rows, or seats at random, added no time. Finding the unreadable seats adds under 0.1 s, or about a second for a contrived stand whose ground is a ring around tightly packed lettering. A placement and its counts add under 0.1 s, however many pixels are marked, or 0.2 s for a pinned picture that's one pixel wide.
+For 120,000 seats and an 8-megapixel photograph, with no card to spare, it took 0.5 s with 8 colors, and 2 s and 250 MB with 32. With 120 colors it took 15 s and 1.1 GB. A stock that has dozens of tones of one hue takes a few times as long. Of the first two times, 0.1 to 0.2 s goes on what each color counts as. Flagging the back rows, or seats at random, added no time. Finding the unreadable seats adds under 0.1 s, or about a second for a contrived stand whose ground is a ring around tightly packed lettering. A placement and its counts add under 0.1 s, however many pixels are marked, or 0.2 s for a pinned picture that's one pixel wide.
 
 ## Limits
 - **A thin stroke may be lost,** since a seat is in the lettering only when most of its card is. `plan.unreadable` doesn't report that. If all of the lettering is lost, `plan.lettering_count` is 0 though `plan.marked_count` isn't, and the packing list warns of it. Draw strokes at least as wide as the distance from one seat to the next, and at least 3/5 as wide as a card. For a level stroke, use the distance between rows as it's seen, and the card's height.
 - **Cards are taken not to hide each other,** since the input says nothing of roofs or overhangs. It's up to you to flag the seats that are hard to see, and to block those that can't be seen. Otherwise they may get a scarce color like any other.
+- **Gray artwork may get colored cards.** A gray gets the nearest card, which may be blue, green or yellow. For a picture in black and white, list only those cards and any grays.
+- **Fine hatching may be misread,** since a seat's patch is read at just 25 points. If they all fall on thin black lines, a mostly white area comes out black. Paint such an area in one flat color.
+- **One marked color may vanish into another** with no warning, since lettering is only compared with seats outside the lettering. Mark the word alone, and not its panel or outline.
+- **A shortage may show as thin lines on a tapered stand,** though it's still spread over the whole area.
 
 ## What's proved
 These rules hold for `fill_placed`, and for `fill`, which is proved to match it under Whole.
@@ -141,6 +145,10 @@ These rules hold for `fill_placed`, and for `fill`, which is proved to match it 
 - Lettering comes first. If a color would suit a lettering seat better than the one it got, every card of that color is already in the lettering.
 - Clear seats come before flagged ones. If a color would suit a clear seat better than the one it got, none is left in the box and no flagged seat has it. The one exception is that flagged lettering comes before clear background.
 - No other way to hand out the stock is closer to the design. Plans are compared by their total penalty for clear lettering. Ties are settled by flagged lettering, then clear background, then flagged background.
+
+**Colors that count as one**
+- Each color counts as the two rules above say, and otherwise as itself. A card counts as itself, unless it's a black and an earlier black is listed.
+- Every score, and the list of unreadable seats, goes by what the points and the cards count as.
 
 **What "suits" and "penalty" mean**
 - A seat's patch is cut into 5 by 5 cells, and read at the middle of each. A point outside the picture is the backdrop, and isn't marked.
@@ -174,9 +182,10 @@ These rules hold for `fill_placed`, and for `fill`, which is proved to match it 
 - Where it goes under Full and Pinned: where Full stops, where a pinned point falls, that no marked pixel leaves the outline, and how many would. This too is tried on generated stands, with a slow model.
 - Which zooms are too extreme, and that they're reported before a missing seat.
 - The middles of the patches, which decide the ground seats. Generated stands are compared with a slow model that measures every pair.
-- That in tones of one hue, a shortage never gives a plainly darker seat a plainly lighter card, except to favor the lettering or the clear seats.
+- That in tones of one hue, as they count, a shortage never gives a plainly darker seat a plainly lighter card, except to favor the lettering or the clear seats.
 - The even spread of a shortage, on generated stands with cards of many sizes, and over the clear or the flagged seats for five patterns of flags.
-- Which of several equally good plans is chosen: that it's as it was before seats could be flagged, and that flagging blocked seats, or every seat, doesn't change it.
+- That changing a color to another that counts the same leaves the whole plan as it is, and that splitting the black cards into batches doesn't move a shortage.
+- Which of several equally good plans is chosen: that where every color counts as itself, it's as it was before seats could be flagged, and that flagging blocked seats, or every seat, doesn't change it.
 - That a new plan doesn't depend on the old one.
 - That `fill` and `fill_placed` finish, and don't panic.
 - The Rust caller, with its packing list's columns, its line about gaps and its warnings, and where its drawing puts the frame and each card.
