@@ -1,31 +1,21 @@
 # Notes
 
-## Open questions
-**Which card is "the nearest", if several are within 3 of a color?** The ticket on colors doesn't say how that's measured. We use distance in Oklab, as for scores, but unrounded, so a card's own color is always nearest to it. Measuring in levels of red, green and blue would sometimes pick another card.
-
-**If the stock lists no black, can a black count as a card that's within 3 of it?** We read "any other color" as any that the rule on blacks doesn't settle, so it can. With cards of (46, 46, 46) and no black, (45, 45, 45) counts as that card.
-
 ## Rules that must always hold
 1. Every usable seat gets exactly one card, and a blocked seat gets none.
 2. The plan never uses more cards of a color than the club owns.
-3. A seat in the lettering never goes without a better color that's in the background or still in the box. That holds even if it's hard to see.
+3. A scarce color goes where it matters most. Seats are served in four groups: clear lettering, lettering that's hard to see, clear background, and background that's hard to see. No other way to hand out the stock looks closer to the design in one group, unless it looks further from it in an earlier one. So a seat in the lettering, even one that's hard to see, never goes without a better color that's in the background or still in the box. Within a group, a color matters most where its replacement would look worst.
 4. If there are too few cards, or anything else is refused, the whole plan that we had stays as it was, with its zoom, its counts and its list of unreadable seats. That holds under every placement.
 5. Each row's bundle holds exactly the cards that its seats need.
-6. A scarce color goes where it matters most. Seats are served in four groups: clear lettering, lettering that's hard to see, clear background, and background that's hard to see. No other way to hand out the same cards looks closer to the design in one group, unless it looks further from it in an earlier one. Within a group, a color matters most where its replacement would look worst.
-7. From the viewpoint, the picture is upright, not mirrored and in proportion, whatever the shape of the stand.
-8. Under Whole, no part of the picture lies outside the stand's outline, and it couldn't be larger about the same middle, rounding aside. README.md says what the outline and the middle are.
-9. Blocking a seat never moves the picture, under any placement.
-10. The plan lists every unreadable seat, and no other. README.md says which those are.
-11. Unreadable lettering is only reported. It never changes a card or a bundle, and is never a reason to refuse.
-12. On a stand with seats, no plan leaves any part of a marked pixel outside the outline. Full stops short of that, and Pinned is refused.
-13. A call that names no placement means Whole.
-14. A preview has the patches that the plan uses, and is refused for the same reasons, stock aside.
-15. Lettering on gaps is only reported. It never moves the picture, and is never a reason to refuse.
-16. Flagging a seat as hard to see never moves the picture, and never decides whether a plan or a preview is refused. The seat is still usable, and flagging a blocked seat changes nothing.
-17. With no seat flagged, and where every color counts as itself, every plan is the same as it was before seats could be flagged, ties included.
-18. Changing a color in the design or the backdrop to another that counts the same never changes the plan. README.md says what a color counts as, and rules 3, 6 and 10 are about colors as they count.
-19. Where every color counts as itself, the plan is the same as it was before any colors counted as one, with or without flags.
-20. The sample caller's drawing shows each usable seat's card in its place, whatever the design's size or the zoom. Its frame is the smallest rectangle around all of the patches, blocked seats included, and each card's edges are its patch's, to within a hundredth of its width and height.
+6. From the viewpoint, the picture is upright, not mirrored and in proportion, whatever the shape of the stand.
+7. Under Whole, no part of the picture lies outside the stand's outline, and it couldn't be larger about the same middle, rounding aside. README.md says what the outline and the middle are.
+8. Blocking a seat, or flagging it as hard to see, never moves the picture, under any placement. A flag never decides whether a plan or a preview is refused. A flagged seat is still usable, and flagging a blocked seat changes nothing.
+9. The plan lists every unreadable seat, and no other. README.md says which those are.
+10. Unreadable lettering, and lettering on gaps, are only reported. Neither changes a card or a bundle, moves the picture, or is a reason to refuse.
+11. On a stand with seats, no plan leaves any part of a marked pixel outside the outline. Full stops short of that, and Pinned is refused.
+12. A call that names no placement means Whole.
+13. A preview has the patches that the plan uses, and is refused for the same reasons, stock aside.
+14. Changing a color in the design or the backdrop to another that counts the same never changes the plan. README.md says what a color counts as, and rules 3 and 9 are about colors as they count.
+15. The sample caller's drawing shows each usable seat's card in its place, whatever the design's size or the zoom. Its frame is the smallest rectangle around all of the patches, blocked seats included, and each card's edges are its patch's, to within a hundredth of its width and height.
 
 ## Other rules
 - A color's score at a seat is a distance in Oklab, and lower is better. It's counted in whole steps, with 10,000 from black to white. Every seat in a group counts the same, however far away it is.
@@ -38,7 +28,7 @@
 - In the sample caller's packing list, a column is 8 characters wide, or wider if its names or counts need it. An accented letter is one character, even if its accent is a separate code point.
 - The drawing is 1,000 units along its longer side. With no seats it's empty, and its frame has no size. It's only as exact as the patches, so a pin whose zoom or point is so extreme that rounding leaves a patch no width draws that card with none.
 - The millionth of a pixel that counts as inside is a pixel of the placed picture, and is measured straight out from each edge. Full doesn't use it to grow: it stops where the lettering touches the outline.
-- A stand that's within a billionth of its size of looking like a rectangle is fitted as one under Whole. So a picture that's over 1,000 pixels across can be out of such a stand by a few millionths of a pixel. Whole's patches mustn't change, so this counts as rounding in rules 8 and 12.
+- A stand that's within a billionth of its size of looking like a rectangle is fitted as one under Whole. So a picture that's over 1,000 pixels across can be out of such a stand by a few millionths of a pixel. Whole's patches mustn't change, so this counts as rounding in rules 7 and 11.
 - If Full would enlarge the picture by under a millionth of a pixel, it gives exactly what Whole does.
 - A zoom is too extreme if a patch could overflow, whichever seat is pinned, or if the whole stand's width or height would round to nothing beside the picture's. That goes for a zoom that Full arrives at too. A point that's merely far away isn't a bad view.
 - A new plan doesn't depend on the old one, and the same input always gives the same plan.

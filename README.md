@@ -60,8 +60,8 @@ fn main() -> Result<(), Box<dyn std::error::Error>> {
 
 ## Colors that count as one
 Artwork seldom has exactly the colors of the cards, so there are two rules.
-- **Blacks.** A *black* is a color whose red, green and blue are each 45 or under. If the stock lists a black, even with a count of 0, then every black in the design, the backdrop and the stock counts as the first one listed. Each batch of black cards keeps its own count and its own column.
-- **Colors close to a card's.** Any other color in the design or the backdrop whose red, green and blue are each within 3 of a listed card's counts as that card, or as the nearest if there are several. So with cards of (200, 0, 0), a (197, 3, 3) is that red, and a (204, 0, 0) isn't.
+- **Blacks.** A *black* is a color whose red, green and blue are each 45 or under. If the stock lists a black, even with a count of 0, then every black in the design, the backdrop and the stock counts as the first one listed. Each batch of black cards keeps its own count and its own column. If the stock lists no black, a black is like any other color, so it counts as a card that's within 3 of it.
+- **Colors close to a card's.** Any other color in the design or the backdrop whose red, green and blue are each within 3 of a listed card's counts as that card, or as the nearest if there are several. The nearest is measured in Oklab, unrounded. So with cards of (200, 0, 0), a (197, 3, 3) is that red, and a (204, 0, 0) isn't.
 
 Colors that count as one are one flat color when cards are shared, so a shortage is spread over all of them. Scores and readability go by what each color counts as.
 
