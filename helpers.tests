@@ -15,6 +15,13 @@ pub const white = rgb(255, 255, 255)
 pub const red = rgb(200, 0, 0)
 pub const orange = rgb(230, 90, 0)
 pub const yellow = rgb(255, 215, 0)
+pub const blue = rgb(10, 50, 140)
+
+// A printer's black, as it's commonly saved.
+pub const ink = rgb(35, 31, 32)
+
+// Each channel of a black is one of these.
+pub type Dark = u8 where it <= 45
 
 // `design_of`, `stock_of` and `drawn` write these colors as their initials. It's also the order of
 // the stock, so `some(0)` is a black card and `some(1)` is a white one.
@@ -30,6 +37,9 @@ pub fn design_of(rows: [Str], backdrop: Rgb = black) -> Design {
 
   Design { width: rows[0].size, height: rows.size, pixels, backdrop }
 }
+
+pub fn marked(color: Rgb) -> Pixel { Pixel { color, is_lettering: true } }
+pub fn unmarked(color: Rgb) -> Pixel { Pixel { color, is_lettering: false } }
 
 // A design that's one pixel high, in any colors.
 pub fn line_of(take pixels: List<Pixel>, backdrop: Rgb = black) -> Design {
@@ -121,6 +131,16 @@ pub fn plan_for(design: Design, stand: Stand, stock: [Supply], viewpoint: Point 
   var plan = Plan {}
   fill(edit plan, design, stand, viewpoint, stock)
   plan
+}
+
+// Plans one row, which has a seat for each letter.
+pub fn plan_for_row(
+  line: Str,
+  stock: [Supply],
+  blocked: [Size] = [],
+  flagged: [Size] = [],
+) -> Plan {
+  plan_for(design_of([line]), wall(line.size, 1, blocked, flagged), stock)
 }
 
 // Draws the cards of a plan whose stock is from `stock_of`, with a dash for a seat that has none.
