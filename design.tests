@@ -1,29 +1,20 @@
 import random
+import ./helpers { black, design_of, gray, random_design, rgb, white }
 import ./reference
 
-const black = Rgb { red: 0, green: 0, blue: 0 }
-const gray = Rgb { red: 128, green: 128, blue: 128 }
-const white = Rgb { red: 255, green: 255, blue: 255 }
-const red = Rgb { red: 255, green: 0, blue: 0 }
+const pure_red = rgb(255, 0, 0)
 
-// A dot is black and a w is white. A W is white lettering. The backdrop is red.
-fn design_of(rows: [Str]) -> Design {
-  pixels = rows.flat_map(row => row.bytes.map(letter => Pixel {
-    color: if letter == '.' { black } else { white },
-    is_lettering: letter == 'W',
-  }))
-
-  Design { width: rows[0].size, height: rows.size, pixels, backdrop: red }
-}
+// The backdrop is like no pixel, so that a point that's read from it shows.
+fn on_red(rows: [Str]) -> Design { design_of(rows, backdrop: pure_red) }
 
 // The mismatches are for black, white, gray and red.
 fn wish(design: Design, left: F64, top: F64, right: F64, bottom: F64) -> Wish {
-  palette = Palette.of([black, white, gray, red])
+  palette = Palette.of([black, white, gray(128), pure_red])
   design.wish_at(Patch { left, top, right, bottom }, palette)
 }
 
 test "a seat reads the pixels under its own patch" {
-  design = design_of(["..w", "w.."])
+  design = on_red(["bbw", "wbb"])
   for (x, y) in [(2.0, 0.0), (0.0, 1.0)] {
     expect wish(design, x, y, x + 1.0, y + 1.0).mismatches[..2] == [10_000, 0]
   }
@@ -32,23 +23,23 @@ test "a seat reads the pixels under its own patch" {
 }
 
 test "a seat on an edge prefers the color of most of it, and not one in between" {
-  found = wish(design_of(["www.."]), 0.0, 0.0, 5.0, 1.0)
+  found = wish(on_red(["wwwbb"]), 0.0, 0.0, 5.0, 1.0)
   expect found.mismatches[..2] == [6_000, 4_000]
   expect found.mismatches[2] > 4_000
 }
 
 test "a seat is in the lettering if most of it is, and then wants only the letter's color" {
-  inside = wish(design_of(["WWW.."]), 0.0, 0.0, 5.0, 1.0)
+  inside = wish(on_red(["WWWbb"]), 0.0, 0.0, 5.0, 1.0)
   expect inside.is_lettering and inside.mismatches[1] == 0
 
-  outside = wish(design_of(["WW..."]), 0.0, 0.0, 5.0, 1.0)
+  outside = wish(on_red(["WWbbb"]), 0.0, 0.0, 5.0, 1.0)
   expect not outside.is_lettering and outside.mismatches[0] == 0
 }
 
 test "13 marked points of the 25 put a seat in the lettering, and 12 don't" (seed: Int) {
   var rng = random.new(seed)
   for marked in 0..=25 {
-    var design = design_of(["wwwww"; 5])
+    var design = on_red(["wwwww"; 5])
     for point in 0..marked { design.pixels[point].is_lettering = true }
     rng.shuffle(edit design.pixels)
     expect wish(design, 0.0, 0.0, 5.0, 5.0).is_lettering == (marked >= 13)
@@ -57,7 +48,7 @@ test "13 marked points of the 25 put a seat in the lettering, and 12 don't" (see
 
 test "a patch is read at the middles of 5 by 5 cells, which count the same, and nowhere else" {
   // Each cell is 11 by 11 pixels, and one pixel in the whole patch is white.
-  var design = design_of(List.filled(55, ".".repeat(55)).map(row => row[..]))
+  var design = on_red(List.filled(55, "b".repeat(55)).map(row => row[..]))
   for index in 0..design.pixels.size {
     design.pixels[index].color = white
     is_read = index % 55 % 11 == 5 and index / 55 % 11 == 5
@@ -68,18 +59,18 @@ test "a patch is read at the middles of 5 by 5 cells, which count the same, and 
 
 test "a pixel has its top and left edges, and not the other two" {
   // The points are at 0, 1, 2, 3 and 4 each way, so just 2 by 2 of them are in the picture.
-  found = wish(Design { ..design_of(["ww", "ww"]), backdrop: black }, -0.5, -0.5, 4.5, 4.5)
+  found = wish(design_of(["ww", "ww"], backdrop: black), -0.5, -0.5, 4.5, 4.5)
   expect found.mismatches[0] == 4 * 400
 }
 
 test "a seat that's mostly outside the picture isn't in the lettering, and shows the backdrop" {
-  found = wish(design_of(["WWWW", "WWWW", "WWWW"]), -1.0, -2.0, 4.0, 3.0)
+  found = wish(on_red(["WWWW", "WWWW", "WWWW"]), -1.0, -2.0, 4.0, 3.0)
   expect not found.is_lettering and found.mismatches[3] == 0
 }
 
 test "a seat outside the picture shows the backdrop" {
   (x, y) = each((-1.0, 0.0), (1.0, 0.0), (0.0, -1.0), (0.0, 1.0), (1e300, -1e300))
-  found = wish(design_of(["W"]), x, y, x + 1.0, y + 1.0)
+  found = wish(on_red(["W"]), x, y, x + 1.0, y + 1.0)
   expect not found.is_lettering and found.mismatches[3] == 0
 }
 
@@ -89,9 +80,9 @@ test "no two colors are further apart than black and white" (a: Rgb, b: Rgb) {
 
 test "the primary colors have their published shades" {
   (color, published) = each(
-    (red, vec3(0.62796, 0.22486, 0.12585)),
-    (Rgb { ..black, green: 255 }, vec3(0.86644, -0.23389, 0.17950)),
-    (Rgb { ..black, blue: 255 }, vec3(0.45201, -0.03246, -0.31153)),
+    (pure_red, vec3(0.62796, 0.22486, 0.12585)),
+    (rgb(0, 255, 0), vec3(0.86644, -0.23389, 0.17950)),
+    (rgb(0, 0, 255), vec3(0.45201, -0.03246, -0.31153)),
     (white, vec3(1.0, 0.0, 0.0)),
     (black, vec3(0.0, 0.0, 0.0)),
   )
@@ -106,22 +97,17 @@ test "the distance between any two colors is Oklab's, to the nearest step" (a: R
 
 test "any patch of any design is read as the slow model reads it" (seed: Int, cards: [Rgb; 3]) {
   var rng = random.new(seed)
-  (width, height) = (1 + rng.below(6), 1 + rng.below(6))
 
   // With only three levels, neighbors often share a channel or two.
   levels: [u8; 3] = [0, 110, 255]
   inks = List.filled_by(4, _ => {
-    Rgb { red: levels[rng.below(3)], green: levels[rng.below(3)], blue: levels[rng.below(3)] }
+    rgb(levels[rng.below(3)], levels[rng.below(3)], levels[rng.below(3)])
   })
 
-  pixels = List.filled_by(width * height, _ => {
-    Pixel { color: inks[rng.below(4)], is_lettering: rng.below(3) > 0 }
-  })
-
-  design = Design { width, height, pixels, backdrop: inks[0] }
+  design = random_design(edit rng, 6, inks, 2.0 / 3.0)
   for _ in 0..10 {
     // A patch may hang over any edge of the picture.
-    (x, y) = (rng.float() * F64(width), rng.float() * F64(height))
+    (x, y) = (rng.float() * F64(design.width), rng.float() * F64(design.height))
     (reach_x, reach_y) = (2.0 * rng.float(), 2.0 * rng.float())
     patch = Patch { left: x - reach_x, top: y - reach_y, right: x + reach_x, bottom: y + reach_y }
 

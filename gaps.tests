@@ -1,18 +1,6 @@
 import random
-import ./design { Pixel, Rgb }
-import ./projection { Point }
+import ./helpers { black, design_of, random_design, wall }
 import ./reference
-
-const black = Rgb { red: 0, green: 0, blue: 0 }
-
-fn design_of(width: Size, marks: [Bool]) -> Design {
-  pixels = marks.map(is_lettering => Pixel { color: black, is_lettering })
-  Design { width, height: marks.size / width, pixels, backdrop: black }
-}
-
-fn seat(is_blocked: Bool) -> Seat {
-  Seat { row: "A", position: Point { x: 0.0, y: 0.0, z: 0.0 }, is_blocked }
-}
 
 test "a middle on a patch's edge is inside it, and so is one that's out by under a millionth" {
   (out, on_gaps) = each((0.0, 0), (0.99e-6, 0), (1.01e-6, 1))
@@ -24,21 +12,20 @@ test "a middle on a patch's edge is inside it, and so is one that's out by under
     Patch { ..pixel, bottom: 0.5 - out },
   )
 
-  expect marked_on_gaps(design_of(1, [true]), [seat(false)], [patch]) == on_gaps
+  expect marked_on_gaps(design_of(["B"]), wall(1, 1).seats, [patch]) == on_gaps
 }
 
 test "a blocked seat is a gap, unless a usable one covers it too" {
-  design = design_of(2, [true, true, false, true])
+  design = design_of(["BB", "bB"])
   all = Patch { left: -1e300, top: -1e300, right: 1e300, bottom: 1e300 }
-  expect marked_on_gaps(design, [seat(true)], [all]) == 3
-  expect marked_on_gaps(design, [seat(true), seat(false)], [all, all]) == 0
+  expect marked_on_gaps(design, wall(1, 1, blocked: [0]).seats, [all]) == 3
+  expect marked_on_gaps(design, wall(2, 1, blocked: [0]).seats, [all, all]) == 0
 }
 
 test "by the slow model, the count is right however the patches lie" (seed: Int) {
   var rng = random.new(seed)
-  (width, height) = (1 + rng.below(9), 1 + rng.below(9))
-  design = design_of(width, List.filled_by(width * height, _ => rng.below(3) > 0))
-  seats = List.filled_by(rng.below(20), _ => seat(rng.below(4) == 0))
+  design = random_design(edit rng, 9, [black], 2.0 / 3.0)
+  seats = wall(rng.below(20), 1).seats.map(seat => Seat { ..seat, is_blocked: rng.below(4) == 0 })
 
   // Quarters of a pixel put many middles on an edge.
   patches = seats.map(_ => {

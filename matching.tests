@@ -2,98 +2,65 @@
 
 import random
 import ./design { Design, Pixel, Rgb }
-import ./mosaic { Plan, Supply, fill }
-import ./projection { Card, Point, Seat, Stand }
+import ./helpers {
+  Dark, black, blue, colors_in, gray, ink, line_of, marked, plan_for, red, rgb, supplies, unmarked,
+  wall, white,
+}
+import ./mosaic { Plan, Supply }
 import ./reference
 
-fn rgb(r: u8, g: u8, b: u8) -> Rgb { Rgb { red: r, green: g, blue: b } }
-
-fn gray(level: u8) -> Rgb { rgb(level, level, level) }
-
-const black = rgb(0, 0, 0)
-const white = rgb(255, 255, 255)
-const blue = rgb(10, 50, 140)
-const red = rgb(200, 0, 0)
-const ink = rgb(35, 31, 32)
-
-fn marked(color: Rgb) -> Pixel { Pixel { color, is_lettering: true } }
-fn plain(color: Rgb) -> Pixel { Pixel { color, is_lettering: false } }
-
-fn line_of(take pixels: List<Pixel>) -> Design {
-  Design { width: pixels.size, height: 1, pixels, backdrop: white }
+// Plans one letter with a seat of ground on each side.
+fn plan_for_letter(letter: Rgb, ground: Rgb, stock: [Supply]) -> Plan {
+  design = line_of([unmarked(ground), marked(letter), unmarked(ground)], backdrop: white)
+  plan_for(design, wall(3, 1), stock)
 }
 
-fn stock_of(supplies: [(Rgb, u32)]) -> List<Supply> {
-  supplies.map(((color, count)) => Supply { color, count })
+fn cards_for_letter(letter: Rgb, ground: Rgb, stock: [Supply]) -> List<Rgb> {
+  colors_in(plan_for_letter(letter, ground, stock), stock)
 }
 
-// Plans a wall of seats that's seen head on, and whose square cards touch. Its one bundle is "A".
-fn plan_on_wall(design: Design, stock: [Supply], width: Size, height: Size, pitch: F64) -> Plan {
-  seats = List.filled_by(width * height, index => Seat {
-    row: "A",
-    position: Point { x: pitch * F64(index % width), y: 100.0, z: pitch * F64(index / width) },
-    is_blocked: false,
-  })
-
-  stand = Stand { seats, card: Card { width: pitch, height: pitch, lift: 0.0 } }
-  eye = Point { x: pitch * F64(width - 1) / 2.0, y: 0.0, z: pitch * F64(height - 1) / 2.0 }
-  var plan = Plan {}
-  fill(edit plan, design, stand, eye, stock)
-  plan
-}
-
-// Plans a wall that has one seat for each pixel.
-fn plan_for(design: Design, stock: [Supply]) -> Plan {
-  plan_on_wall(design, stock, design.width, design.height, 1.0)
-}
-
-fn colors_in(plan: Plan, stock: [Supply]) -> List<Rgb> {
-  plan.cards.map(card => stock[card else panic("no seat is blocked")].color)
-}
-
-// Returns the cards for one letter with a seat of ground on each side.
-fn cards_for(letter: Rgb, ground: Rgb, stock: [Supply]) -> List<Rgb> {
-  colors_in(plan_for(line_of([plain(ground), marked(letter), plain(ground)]), stock), stock)
-}
-
-const ten_each = stock_of([(black, 10), (white, 10), (blue, 10)])
+const ten_each = supplies([(black, 10), (white, 10), (blue, 10)])
 
 test "a word in printer's black gets black cards" {
-  expect cards_for(ink, white, ten_each) == [white, black, white]
+  expect cards_for_letter(ink, white, ten_each) == [white, black, white]
 
-  on_blue = plan_for(line_of([plain(blue), marked(ink), plain(blue)]), ten_each)
+  on_blue = plan_for_letter(ink, blue, ten_each)
   expect colors_in(on_blue, ten_each) == [blue, black, blue] and on_blue.unreadable == []
 }
 
 test "a black has no channel over 45" {
-  expect cards_for(rgb(45, 45, 45), white, ten_each) == [white, black, white]
+  expect cards_for_letter(rgb(45, 45, 45), white, ten_each) == [white, black, white]
   over = each(rgb(45, 45, 46), rgb(45, 46, 45), rgb(46, 45, 45))
-  expect cards_for(over, white, ten_each) == [white, blue, white]
+  expect cards_for_letter(over, white, ten_each) == [white, blue, white]
 }
 
 test "with no black listed, a black gets the nearest card" {
-  expect cards_for(ink, white, ten_each[1..]) == [white, blue, white]
+  expect cards_for_letter(ink, white, ten_each[1..]) == [white, blue, white]
 }
 
 test "each batch of black keeps its own count and its own column" {
-  stock = stock_of([(ink, 1), (black, 2), (blue, 10)])
-  expect plan_for(line_of([marked(ink), marked(ink), marked(ink)]), stock).bundles["A"] == [1, 2, 0]
+  stock = supplies([(ink, 1), (black, 2), (blue, 10)])
+  design = line_of([marked(ink), marked(ink), marked(ink)], backdrop: white)
+  expect plan_for(design, wall(3, 1), stock).bundles["0"] == [1, 2, 0]
 }
 
-const short_of_red = stock_of([(red, 3_000), (white, 1_000)])
+// Plans a wall of 100 by 40 with red cards for three quarters of it.
+fn plan_short_of_red(design: Design) -> Plan {
+  plan_for(design, wall(100, 40, pitch: 0.5), supplies([(red, 3_000), (white, 1_000)]))
+}
 
 fn red_design(width: Size, backdrop: Rgb) -> Design {
-  Design { width, height: 40, pixels: List.filled(width * 40, plain(red)), backdrop }
+  Design { width, height: 40, pixels: List.filled(width * 40, unmarked(red)), backdrop }
 }
 
-// Plans a wall of 100 by 40 in red, apart from the 25 columns on its left.
+// Plans a design that's red, apart from the 25 columns on its left.
 fn plan_with_quarter(color: Rgb) -> Plan {
   var design = red_design(100, red)
   for index, edit pixel in design.pixels {
     if index % 100 < 25 { pixel.color = color }
   }
 
-  plan_on_wall(design, short_of_red, 100, 40, 0.5)
+  plan_short_of_red(design)
 }
 
 fn whites_in_quarter(plan: Plan) -> Int {
@@ -111,13 +78,13 @@ test "a red that's 4 levels off is a color of its own" {
 }
 
 test "a backdrop that's one level off doesn't draw the shortage" {
-  expect plan_on_wall(red_design(50, rgb(201, 0, 0)), short_of_red, 100, 40, 0.5)
-    == plan_on_wall(red_design(50, red), short_of_red, 100, 40, 0.5)
+  expect plan_short_of_red(red_design(50, rgb(201, 0, 0))) == plan_short_of_red(red_design(50, red))
 }
 
 test "two cards that are 2 levels apart each go to their own color" {
   other = rgb(202, 0, 0)
-  plan = plan_for(line_of([plain(red), plain(other)]), stock_of([(other, 5), (red, 5)]))
+  design = line_of([unmarked(red), unmarked(other)], backdrop: white)
+  plan = plan_for(design, wall(2, 1), supplies([(other, 5), (red, 5)]))
   expect plan.cards == [some(1), some(0)]
 }
 
@@ -143,8 +110,6 @@ test "a black that's near a lighter card counts as it only if no black is listed
   expect counts_as(gray(45), black, [gray(46), black])
 }
 
-type Dark = u8 where it <= 45
-
 test "artwork in any blacks gets black cards while they last, whatever else is in the box" (
   inks: [[Dark; 3]; 4],
   batches: [([Dark; 3], u8); 3],
@@ -152,10 +117,7 @@ test "artwork in any blacks gets black cards while they last, whatever else is i
   seed: Int,
 ) {
   blacks = inks.map(levels => rgb(levels[0], levels[1], levels[2]))
-  design = Design {
-    ..line_of([marked(blacks[0]), plain(blacks[1]), marked(blacks[2])]),
-    backdrop: blacks[3],
-  }
+  design = line_of([marked(blacks[0]), unmarked(blacks[1]), marked(blacks[2])], backdrop: blacks[3])
 
   var stock = others.map(color => Supply { color, count: 5 }), rng = random.new(seed)
   stock.push(Supply { color: blue, count: 5 })
@@ -165,7 +127,7 @@ test "artwork in any blacks gets black cards while they last, whatever else is i
 
   rng.shuffle(edit stock)
   owned = stock.filter(supply => reference.is_black(supply.color)).sum(supply => Int(supply.count))
-  given = colors_in(plan_on_wall(design, stock, 5, 1, 1.0), stock)
+  given = colors_in(plan_for(design, wall(5, 1), stock), stock)
   expect given.count(reference.is_black) == min(owned, 5)
 }
 
@@ -174,11 +136,11 @@ test "a shortage of black falls on the same seats, however it's split into batch
   is_lettering: Bool,
 ) {
   (first, second, third) = (u32(counts[0] / 3), u32(counts[1] / 3), u32(counts[2] / 3))
-  whole = stock_of([(ink, first + second + third), (blue, 256)])
-  split = stock_of([(ink, first), (blue, 256), (black, second), (gray(45), third)])
-  design = line_of([Pixel { color: gray(20), is_lettering }])
+  whole = supplies([(ink, first + second + third), (blue, 256)])
+  split = supplies([(ink, first), (blue, 256), (black, second), (gray(45), third)])
+  design = line_of([Pixel { color: gray(20), is_lettering }], backdrop: white)
   replaced = [whole, split].map(stock => {
-    plan_on_wall(design, stock, 16, 16, 1.0).cards.map(card => card == some(1))
+    plan_for(design, wall(16, 16), stock).cards.map(card => card == some(1))
   })
 
   expect replaced[0] == replaced[1]
@@ -199,41 +161,42 @@ test "a picture that's up to 3 levels off its cards has its shortage spread like
   seed: Int,
 ) {
   replacement = Rgb { ..color, green: color.green +% 128 }
-  stock = stock_of([(color, 256 - u32(short)), (replacement, 256)])
+  stock = supplies([(color, 256 - u32(short)), (replacement, 256)])
   pixels = List.filled(12 * 16, Pixel { color, is_lettering })
   flat = Design { width: 12, height: 16, pixels, backdrop: color }
 
   var uneven = copy flat, rng = random.new(seed)
   uneven.backdrop = nudged(color, edit rng)
   for edit pixel in uneven.pixels { pixel.color = nudged(color, edit rng) }
-  expect plan_on_wall(uneven, stock, 16, 16, 1.0) == plan_on_wall(flat, stock, 16, 16, 1.0)
+  expect plan_for(uneven, wall(16, 16), stock) == plan_for(flat, wall(16, 16), stock)
 }
 
 // Colors that are drawn evenly seldom count as one. These are in clusters, and one cluster lies
 // across the edge of the blacks.
-fn random_color(edit rng: random.Rng) -> Rgb {
+fn clustered_color(edit rng: random.Rng) -> Rgb {
   corner = [black, ink, rgb(41, 41, 41), rgb(196, 0, 0), blue, rgb(249, 249, 249)][rng.below(6)]
   levels = [corner.red, corner.green, corner.blue].map(level => level + u8(rng.below(7)))
   rgb(levels[0], levels[1], levels[2])
 }
 
 // A design, and a stock with just enough cards for a wall of 6 by 4. Some counts may be 0.
-fn random_mosaic(edit rng: random.Rng) -> (Design, List<Supply>) {
+fn clustered_mosaic(edit rng: random.Rng) -> (Design, List<Supply>) {
   (width, height) = (1 + rng.below(9), 1 + rng.below(6))
   pixels = List.filled_by(width * height, _ => {
-    Pixel { color: random_color(edit rng), is_lettering: rng.below(2) == 0 }
+    Pixel { color: clustered_color(edit rng), is_lettering: rng.below(2) == 0 }
   })
 
-  var stock =
-    List.filled_by(1 + rng.below(12), _ => { Supply { color: random_color(edit rng), count: 0 } })
+  var stock = List.filled_by(1 + rng.below(12), _ => {
+    Supply { color: clustered_color(edit rng), count: 0 }
+  })
 
   for _ in 0..24 { stock[rng.below(stock.size)].count += 1 }
-  (Design { width, height, pixels, backdrop: random_color(edit rng) }, stock)
+  (Design { width, height, pixels, backdrop: clustered_color(edit rng) }, stock)
 }
 
 test "each color counts as what the slow model says" (seed: Int) {
   var rng = random.new(seed)
-  (design, stock) = random_mosaic(edit rng)
+  (design, stock) = clustered_mosaic(edit rng)
   listed = stock.map(supply => supply.color)
   for color in design.pixels.map(pixel => pixel.color) + listed {
     expect counts_as(color, reference.counted(color, listed), listed)
@@ -242,14 +205,14 @@ test "each color counts as what the slow model says" (seed: Int) {
 
 test "changing colors to others that count the same never changes the plan" (seed: Int) {
   var rng = random.new(seed)
-  (design, stock) = random_mosaic(edit rng)
+  (design, stock) = clustered_mosaic(edit rng)
   listed = stock.map(supply => supply.color)
-  plan = plan_on_wall(design, stock, 6, 4, 1.0)
-  expect plan_on_wall(reference.repainted(design, listed), stock, 6, 4, 1.0) == plan
+  plan = plan_for(design, wall(6, 4), stock)
+  expect plan_for(reference.repainted(design, listed), wall(6, 4), stock) == plan
 
   var changed = copy design
   for _ in 0..20 {
-    color = random_color(edit rng)
+    color = clustered_color(edit rng)
     counted = reference.counted(color, listed)
     if reference.counted(changed.backdrop, listed) == counted { changed.backdrop = color }
     for edit pixel in changed.pixels {
@@ -259,15 +222,15 @@ test "changing colors to others that count the same never changes the plan" (see
     }
   }
 
-  expect plan_on_wall(changed, stock, 6, 4, 1.0) == plan
+  expect plan_for(changed, wall(6, 4), stock) == plan
 }
 
 test "every black in the stock is shared out as if it were the first one listed" (seed: Int) {
   var rng = random.new(seed)
-  (design, stock) = random_mosaic(edit rng)
+  (design, stock) = clustered_mosaic(edit rng)
   listed = stock.map(supply => supply.color)
   relisted =
     stock.map(supply => Supply { ..supply, color: reference.counted(supply.color, listed) })
-  expect plan_on_wall(design, stock, 6, 4, 1.0).cards
-    == plan_on_wall(reference.repainted(design, listed), relisted, 6, 4, 1.0).cards
+  expect plan_for(design, wall(6, 4), stock).cards
+    == plan_for(reference.repainted(design, listed), wall(6, 4), relisted).cards
 }
