@@ -1,41 +1,20 @@
 import random
-import ./design { Pixel, Rgb }
+import ./helpers { black, design_of, origin, pin, random_design, unmarked, wall }
 import ./projection { Card, Seat }
 import ./reference
 
-const black = Rgb { red: 0, green: 0, blue: 0 }
+// Most of these tests put one of these designs on a wall of 12 by 4.
+const word = design_of(["rrrr", "rWwr", "wrWr", "rrrr"])
+const unmarked_word = design_of(["rrrr", "rwwr", "wrwr", "rrrr"])
 
-fn design_with(width: Size, marks: [Bool]) -> Design {
-  pixels = marks.map(is_lettering => Pixel { color: black, is_lettering })
-  Design { width, height: marks.size / width, pixels, backdrop: black }
-}
-
-// A capital is lettering. Colors don't matter here.
-fn design_of(rows: [Str]) -> Design {
-  design_with(rows[0].size, rows.flat_map(row => row.bytes.map(letter => letter is 'A'..='Z')))
-}
-
-// A flat stand at y = 100, listed from the top left. Each row is `lean` to the right of the next.
-fn wall(columns: Size, rows: Size, lean: Int = 0) -> Stand {
-  seats = List.filled_by(columns * rows, index => {
-    z = rows - 1 - index / columns
-    position = Point { x: F64(index % columns + lean * z), y: 100.0, z: F64(z) }
-    Seat { row: "{z}", position, is_blocked: false }
-  })
-
-  Stand { seats, card: Card { width: 1.0, height: 1.0, lift: 0.0 } }
-}
-
-const usual = design_of(["rrrr", "rWwr", "wrWr", "rrrr"])
-const unmarked = design_of(["rrrr", "rwwr", "wrwr", "rrrr"])
-const eye = Point { x: 5.5, y: 0.0, z: 1.5 }
+const leaning_stand = wall(5, 4, lean: 1.0)
 
 fn on_the_wall(design: Design, placement: Placement) -> Placed {
-  place(design, wall(12, 4), eye, placement)
+  place(design, wall(12, 4), origin, placement)
 }
 
 fn on_the_leaning_stand(rows: [Str], placement: Placement) -> Placed {
-  place(design_of(rows), wall(5, 4, lean: 1), Point { ..eye, x: 3.5 }, placement)
+  place(design_of(rows), leaning_stand, origin, placement)
 }
 
 fn is_near(a: F64, b: F64) -> Bool { (a - b).abs() <= 1e-9 * max(1.0, b.abs()) }
@@ -48,23 +27,23 @@ fn is_at(patch: Patch, left: F64, top: F64, right: F64, bottom: F64) -> Bool {
 }
 
 test "whole has the patches of `project`, and a zoom of 1" {
-  expect on_the_wall(usual, :whole)
-    == Placed { patches: projection.project(wall(12, 4), eye, 4, 4), zoom: 1.0 }
+  expect on_the_wall(word, :whole)
+    == Placed { patches: projection.project(wall(12, 4), origin, 4, 4), zoom: 1.0 }
 }
 
 test "full stops where the lettering touches the outline" {
-  placed = on_the_wall(usual, :full)
+  placed = on_the_wall(word, :full)
   expect is_near(placed.zoom, 2.0) and is_at(placed.patches[0], -1.0, 1.0, -0.5, 1.5)
 }
 
 test "with no lettering, full stops as soon as every card is inside the picture" {
-  expect is_near(on_the_wall(unmarked, :full).zoom, 3.0)
+  expect is_near(on_the_wall(unmarked_word, :full).zoom, 3.0)
 }
 
 test "full is exactly whole if the lettering touches the outline already" {
   design = design_of(["Rrrr", "rWwr", "wrWr", "rrrr"])
-  viewpoint = Point { ..eye, x: each(5.5, -30.0) }
-  expect place(design, wall(12, 4), eye, :full) == place(design, wall(12, 4), eye, :whole)
+  viewpoint = Point { ..origin, x: each(0.0, -35.5) }
+  expect place(design, wall(12, 4), origin, :full) == place(design, wall(12, 4), origin, :whole)
 
   all = design_of(["WWWW", "WWWW", "WWWW"])
   expect place(all, wall(12, 4), viewpoint, :full) == place(all, wall(12, 4), viewpoint, :whole)
@@ -76,45 +55,41 @@ test "on a leaning stand, full stops at the slanted edges" {
 }
 
 test "with no seats, whole and full have no patches and a zoom of 1" {
-  expect place(usual, wall(0, 0), eye, each(:whole, :full)) == Placed { patches: [], zoom: 1.0 }
+  expect place(word, wall(0, 0), origin, each(:whole, :full)) == Placed { patches: [], zoom: 1.0 }
 }
 
 test "full copes with a stand that's too many pixels wide to square" {
   stand = Stand { ..wall(12, 1), card: Card { width: 1e-200, height: 1e-200, lift: 0.0 } }
-  level = Point { ..eye, z: 0.0 }
-  expect is_near(place(usual, stand, level, :full).zoom, 2.0)
-  expect place(unmarked, stand, level, :full) fails :out_of_scale
+  expect is_near(place(word, stand, origin, :full).zoom, 2.0)
+  expect place(unmarked_word, stand, origin, :full) fails :out_of_scale
 }
 
-fn pin(x: F64, y: F64, seat: u64, zoom: Zoom) -> Placement { :pinned(Pin { seat, x, y, zoom }) }
-
 test "a pinned point falls on the middle of its seat's card" {
-  near = on_the_wall(usual, pin(1.25, 1.25, 0, 2.0))
+  near = on_the_wall(word, pin(1.25, 1.25, 0, 2.0))
   expect near.zoom == 2.0 and is_at(near.patches[0], 1.0, 1.0, 1.5, 1.5)
 
-  small = on_the_wall(usual, pin(2.0, 2.0, 13, 0.5))
+  small = on_the_wall(word, pin(2.0, 2.0, 13, 0.5))
   expect is_at(small.patches[13], 1.0, 1.0, 3.0, 3.0)
   expect is_at(small.patches[0], -1.0, -1.0, 1.0, 1.0)
 }
 
 test "the pinned seat may be blocked" {
-  var stand = wall(12, 4)
-  stand.seats[0].is_blocked = true
+  stand = wall(12, 4, blocked: [0])
   placement = pin(1.25, 1.25, 0, 2.0)
-  expect place(usual, stand, eye, placement) == on_the_wall(usual, placement)
+  expect place(word, stand, origin, placement) == on_the_wall(word, placement)
 }
 
 test "a pin is refused if it would put lettering off the stand" {
-  expect on_the_wall(usual, pin(1.26, 1.25, 0, 2.0)) fails BadPin.lettering_off_stand(1)
-  expect on_the_wall(usual, pin(2.5, 2.5, 0, 2.0)) fails BadPin.lettering_off_stand(2)
+  expect on_the_wall(word, pin(1.26, 1.25, 0, 2.0)) fails BadPin.lettering_off_stand(1)
+  expect on_the_wall(word, pin(2.5, 2.5, 0, 2.0)) fails BadPin.lettering_off_stand(2)
   expect "{BadPin.lettering_off_stand(2)}" == "2 marked pixels would be off the stand"
 }
 
 test "a pin is refused if there's no such seat" {
   seat: u64 = each(48, u64.max_value())
-  expect on_the_wall(usual, pin(1.25, 1.25, seat, 2.0)) fails BadPin.no_such_seat(index)
+  expect on_the_wall(word, pin(1.25, 1.25, seat, 2.0)) fails BadPin.no_such_seat(index)
     and index == seat
-  expect place(usual, wall(0, 0), eye, pin(1.25, 1.25, 0, 2.0)) fails BadPin.no_such_seat(0)
+  expect place(word, wall(0, 0), origin, pin(1.25, 1.25, 0, 2.0)) fails BadPin.no_such_seat(0)
   expect "{BadPin.no_such_seat(48)}" == "the stand has no seat at index 48"
 }
 
@@ -145,36 +120,32 @@ test "lettering that's out by under a millionth of a placed pixel is inside, on 
 test "the millionth is measured straight out from a slanted edge" {
   // This pin puts a corner of each marked pixel on an edge, and the edges are at 45 degrees.
   shift = each(1e-6, -1e-6) * F64.sqrt(2.0)
-  design = design_of(["rWrr", "rrWr"])
-  (stand, viewpoint) = (wall(5, 4, lean: 1), Point { ..eye, x: 3.5 })
+  rows = ["rWrr", "rrWr"]
   x = 2.0 - 1.0 / 3.0
-  expect place(design, stand, viewpoint, pin(x + 0.99 * shift, 4.0 / 3.0, 12, 1.5)) succeeds
-  expect place(
-    design,
-    stand,
-    viewpoint,
-    pin(x + 1.01 * shift, 4.0 / 3.0, 12, 1.5),
-  ) fails BadPin.lettering_off_stand(1)
+  inside = pin(x + 0.99 * shift, 4.0 / 3.0, 12, 1.5)
+  outside = pin(x + 1.01 * shift, 4.0 / 3.0, 12, 1.5)
+  expect on_the_leaning_stand(rows, inside) succeeds
+  expect on_the_leaning_stand(rows, outside) fails BadPin.lettering_off_stand(1)
 }
 
 test "a bad view or an extreme zoom is reported before a missing seat, or lettering that's off" {
   seat: u64 = each(0, 48)
   expect on_the_wall(
-    usual,
+    word,
     pin(9.0, 9.0, seat, each(5e-324, 1e-308, 1e17, F64.max_value())),
   ) fails BadView.out_of_scale
   expect place(
-    usual,
+    word,
     wall(12, 4),
-    Point { ..eye, y: 100.0 },
+    Point { ..origin, y: 100.0 },
     pin(9.0, 9.0, seat, 1.0),
   ) fails BadView.no_direction
 }
 
 test "a zoom that can be computed with isn't a bad view, however large or small" {
-  expect on_the_wall(usual, pin(2.0, 2.0, 13, each(1e-300, 1e-9))) succeeds
-  expect on_the_wall(unmarked, pin(2.0, 2.0, 13, 1e12)) succeeds
-  expect on_the_wall(usual, pin(1.5, 1.5, 13, 1e12)) fails BadPin.lettering_off_stand(2)
+  expect on_the_wall(word, pin(2.0, 2.0, 13, each(1e-300, 1e-9))) succeeds
+  expect on_the_wall(unmarked_word, pin(2.0, 2.0, 13, 1e12)) succeeds
+  expect on_the_wall(word, pin(1.5, 1.5, 13, 1e12)) fails BadPin.lettering_off_stand(2)
 }
 
 test "a point that's far away takes all of the lettering off the stand" {
@@ -183,12 +154,12 @@ test "a point that's far away takes all of the lettering off the stand" {
   expect on_the_leaning_stand(["rWrr", "rrWr"], pin(x, y, 7, 1.0)) fails BadPin.lettering_off_stand(
     2
   )
-  expect on_the_wall(unmarked, pin(x, y, 7, 1.0)) succeeds
+  expect on_the_wall(unmarked_word, pin(x, y, 7, 1.0)) succeeds
 }
 
 // The cards of a grid touch, so rounding leaves many corners just apart, or just off one line. It
 // faces any way, and the viewpoint is the origin.
-fn random_stand(edit rng: random.Rng, is_grid: Bool) -> Stand {
+fn turned_stand(edit rng: random.Rng, is_grid: Bool) -> Stand {
   cells = List.filled_by(1 + rng.below(8), _ => (F64(rng.below(4)), F64(rng.below(3))))
   across = cells.sum(cell => cell.0) / F64(cells.size)
   up = cells.sum(cell => cell.1) / F64(cells.size)
@@ -209,11 +180,10 @@ fn random_stand(edit rng: random.Rng, is_grid: Bool) -> Stand {
   Stand { seats, card: Card { width, height, lift: 0.0 } }
 }
 
-const origin = Point { x: 0.0, y: 0.0, z: 0.0 }
-
-fn random_design(edit rng: random.Rng) -> Design {
-  (width, height, share) = (1 + rng.below(9), 1 + rng.below(9), rng.float().powi(3))
-  design_with(width, List.filled_by(width * height, _ => rng.float() < share))
+// Most have little lettering, which leaves the picture room to move.
+fn sparse_design(edit rng: random.Rng) -> Design {
+  share = rng.float().powi(3)
+  random_design(edit rng, 9, [black], share)
 }
 
 // Expects the patches of the whole placement, shrunk by the zoom, with `anchor` moved to `point`.
@@ -234,7 +204,7 @@ test "by the slow model, full grows until the cards are covered or the lettering
   seed: Int,
 ) {
   var rng = random.new(seed)
-  (stand, design) = (random_stand(edit rng, each(false, true)), random_design(edit rng))
+  (stand, design) = (turned_stand(edit rng, each(false, true)), sparse_design(edit rng))
   (width, height) = (F64(design.width), F64(design.height))
   placed = place(design, stand, origin, :full)
   middle = (width / 2.0, height / 2.0)
@@ -265,7 +235,7 @@ test "by the slow model, full grows until the cards are covered or the lettering
 
 test "the lettering's outline is the one around all of its pixels" (seed: Int) {
   var rng = random.new(seed)
-  design = random_design(edit rng)
+  design = sparse_design(edit rng)
   corners = reference.marked_pixels(design).flat_map(((x, y)) => {
     [vec2(x, y), vec2(x + 1.0, y), vec2(x, y + 1.0), vec2(x + 1.0, y + 1.0)]
   })
@@ -278,7 +248,7 @@ test "by the slow model, a pin is refused for just the marked pixels that would 
 ) {
   var rng = random.new(seed)
   is_grid = each(false, true)
-  (stand, design) = (random_stand(edit rng, is_grid), random_design(edit rng))
+  (stand, design) = (turned_stand(edit rng, is_grid), sparse_design(edit rng))
   seat = rng.below(stand.seats.size)
 
   // On a grid, round numbers put many corners right on the outline.
@@ -290,7 +260,8 @@ test "by the slow model, a pin is refused for just the marked pixels that would 
 
   // With no lettering there's nothing to refuse, so this shows where the patches would be.
   placement = pin(x, y, u64(seat), zoom)
-  placed = place(design_with(design.width, design.pixels.map(_ => false)), stand, origin, placement)
+  blank = Design { ..design, pixels: design.pixels.map(pixel => unmarked(pixel.color)) }
+  placed = place(blank, stand, origin, placement)
   whole = projection.project(stand, origin, design.width, design.height)
   card = whole[seat]
   expect placed.zoom == zoom
@@ -315,6 +286,6 @@ test "any placement on any stand gets finite patches or a refusal" (
   viewpoint: Point,
   placement: Placement,
 ) {
-  placed = place(each(usual, unmarked), stand, viewpoint, placement) catch _ { return }
+  placed = place(each(word, unmarked_word), stand, viewpoint, placement) catch _ { return }
   expect placed.zoom.is_finite() and placed.patches.all(patch => patch.is_finite())
 }

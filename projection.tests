@@ -1,38 +1,27 @@
-const card = Card { width: 1.0, height: 1.0, lift: 0.0 }
-const origin = Point { x: 0.0, y: 0.0, z: 0.0 }
+import ./helpers { origin, stand_of, unit_card, wall }
 
-fn stand_of(places: [(F64, F64, F64)]) -> Stand {
-  seats =
-    places.map(((x, y, z)) => Seat { row: "A", position: Point { x, y, z }, is_blocked: false })
-  Stand { seats, card }
-}
-
-fn is_at(patch: Patch, left: F64, top: F64, right: F64, bottom: F64) -> Bool {
+// Each edge may be out by a millionth of a pixel.
+fn is_about_at(patch: Patch, left: F64, top: F64, right: F64, bottom: F64) -> Bool {
   errors = [patch.left - left, patch.top - top, patch.right - right, patch.bottom - bottom]
   errors.all(error => error.abs() < 1e-6)
 }
 
-// Four cards that touch, in a wall to the north: top left, top right, bottom left and bottom right.
-fn wall() -> Stand {
-  stand_of([(-0.5, 100.0, 0.5), (0.5, 100.0, 0.5), (-0.5, 100.0, -0.5), (0.5, 100.0, -0.5)])
-}
-
 test "the picture is upright and isn't mirrored" {
-  patches = project(wall(), origin, 20, 20)
-  expect is_at(patches[0], 0.0, 0.0, 10.0, 10.0)
-  expect is_at(patches[1], 10.0, 0.0, 20.0, 10.0)
-  expect is_at(patches[2], 0.0, 10.0, 10.0, 20.0)
-  expect is_at(patches[3], 10.0, 10.0, 20.0, 20.0)
+  patches = project(wall(2, 2), origin, 20, 20)
+  expect is_about_at(patches[0], 0.0, 0.0, 10.0, 10.0)
+  expect is_about_at(patches[1], 10.0, 0.0, 20.0, 10.0)
+  expect is_about_at(patches[2], 0.0, 10.0, 10.0, 20.0)
+  expect is_about_at(patches[3], 10.0, 10.0, 20.0, 20.0)
 }
 
 test "from the other side, left and right change places" {
-  patches = project(wall(), Point { ..origin, y: 200.0 }, 20, 20)
-  expect is_at(patches[0], 10.0, 0.0, 20.0, 10.0)
+  patches = project(wall(2, 2), Point { ..origin, y: 200.0 }, 20, 20)
+  expect is_about_at(patches[0], 10.0, 0.0, 20.0, 10.0)
 }
 
 test "a picture of another shape is centered, and isn't cropped or stretched" {
-  expect is_at(project(wall(), origin, 20, 10)[0], 0.0, -5.0, 10.0, 5.0)
-  expect is_at(project(wall(), origin, 10, 20)[0], -5.0, 0.0, 5.0, 10.0)
+  expect is_about_at(project(wall(2, 2), origin, 20, 10)[0], 0.0, -5.0, 10.0, 5.0)
+  expect is_about_at(project(wall(2, 2), origin, 10, 20)[0], -5.0, 0.0, 5.0, 10.0)
 }
 
 test "on a wedge, the picture is centered where the outline balances, and reaches its slope" {
@@ -42,25 +31,25 @@ test "on a wedge, the picture is centered where the outline balances, and reache
   }
 
   patches = project(stand_of(places), Point { x: 1.0, y: 0.0, z: 1.0 }, 41, 41)
-  expect is_at(patches[0], -16.5, 34.5, 6.5, 57.5)
-  expect is_at(patches[5], 6.5, 11.5, 29.5, 34.5)
+  expect is_about_at(patches[0], -16.5, 34.5, 6.5, 57.5)
+  expect is_about_at(patches[5], 6.5, 11.5, 29.5, 34.5)
 }
 
 test "one card holds the whole picture" {
-  stand = Stand { ..stand_of([(0.0, 100.0, 0.0)]), card: Card { ..card, width: 2.0 } }
-  expect is_at(project(stand, origin, 10, 10)[0], -5.0, 0.0, 15.0, 10.0)
+  stand = stand_of([(0.0, 100.0, 0.0)], Card { ..unit_card, width: 2.0 })
+  expect is_about_at(project(stand, origin, 10, 10)[0], -5.0, 0.0, 15.0, 10.0)
 }
 
 test "a card that's twice as far away covers half as much each way" {
   patches = project(stand_of([(0.0, 50.0, 0.0), (0.0, 100.0, 0.0)]), origin, 20, 20)
-  expect is_at(patches[0], 0.0, 0.0, 20.0, 20.0)
-  expect is_at(patches[1], 5.0, 5.0, 15.0, 15.0)
+  expect is_about_at(patches[0], 0.0, 0.0, 20.0, 20.0)
+  expect is_about_at(patches[1], 5.0, 5.0, 15.0, 15.0)
 }
 
 test "it's the lifted card that's seen, and not the seat" {
   stand = stand_of([(0.0, 50.0, -2.0), (0.0, 100.0, -2.0)])
-  patches = project(Stand { ..stand, card: Card { ..card, lift: 2.0 } }, origin, 20, 20)
-  expect is_at(patches[1], 5.0, 5.0, 15.0, 15.0)
+  patches = project(Stand { ..stand, card: Card { ..unit_card, lift: 2.0 } }, origin, 20, 20)
+  expect is_about_at(patches[1], 5.0, 5.0, 15.0, 15.0)
 }
 
 test "seats on one line of sight share a spot, whichever way the stand faces" (
@@ -77,10 +66,8 @@ test "seats on one line of sight share a spot, whichever way the stand faces" (
 }
 
 test "blocking a seat doesn't move the picture" {
-  var stand = wall()
-  stand.seats[0].is_blocked = true
-  stand.seats[2].is_blocked = true
-  expect project(stand, origin, 20, 20) == project(wall(), origin, 20, 20)
+  stand = wall(2, 2, blocked: [0, 2])
+  expect project(stand, origin, 20, 20) == project(wall(2, 2), origin, 20, 20)
 }
 
 test "a stand with no seats has no patches" {
@@ -88,7 +75,8 @@ test "a stand with no seats has no patches" {
 }
 
 test "a viewpoint that can't see the picture is refused" {
-  expect project(wall(), Point { x: 0.0, y: 100.0, z: each(0.0, 50.0) }, 1, 1) fails :no_direction
+  over_the_middle = Point { x: 0.0, y: 100.0, z: each(0.0, 50.0) }
+  expect project(wall(2, 2), over_the_middle, 1, 1) fails :no_direction
 
   around = stand_of([(0.0, 100.0, 0.0), (5.0, each(0.0, -1.0), 0.0), (-5.0, 100.0, 0.0)])
   expect project(around, origin, 1, 1) fails :seat_out_of_view(1)
@@ -128,7 +116,7 @@ test "a view is refused just when it has no direction, or a seat isn't in front"
 test "numbers that overflow are refused" {
   expect project(stand_of([(0.0, 1e308, 0.0), (1.0, 1e308, 0.0)]), origin, 1, 1) fails :out_of_scale
 
-  specks = Stand { ..stand_of([(0.0, 100.0, 0.0)]), card: Card { ..card, width: 1e-320 } }
+  specks = stand_of([(0.0, 100.0, 0.0)], Card { ..unit_card, width: 1e-320 })
   expect project(specks, origin, 1, 1) fails :out_of_scale
 }
 
@@ -158,7 +146,7 @@ test "a square stays square and level, however its seats recede" (
   for index, patch in project(stand, origin, 41, 41) {
     (x, y) = middles[index]
     half = 0.5 * near_size * near / corners[index].2
-    expect is_at(patch, x - half, y - half, x + half, y + half)
+    expect is_about_at(patch, x - half, y - half, x + half, y + half)
   }
 }
 
@@ -298,7 +286,7 @@ test "from any side of any stand, the patches are what's seen, but for one scale
   for index, (right, down, ahead) in seen {
     size = scale / ahead
     (left, top) = (shift_x + size * (right - width / 2.0), shift_y + size * (down - height / 2.0))
-    expect is_at(patches[index], left, top, left + size * width, top + size * height)
+    expect is_about_at(patches[index], left, top, left + size * width, top + size * height)
   }
 }
 
@@ -345,7 +333,7 @@ test "a stand that looks like a rectangle is fitted as one, to the last digit" (
   })
 
   camera = Camera.facing(middle_of(offsets))
-  seen = offsets.filter_map(offset => camera.see(offset, card))
+  seen = offsets.filter_map(offset => camera.see(offset, unit_card))
   var all = seen[0]
   for patch in seen { all = all.joined(patch) }
   scale = max(F64(width) / (all.right - all.left), F64(height) / (all.bottom - all.top))
@@ -384,7 +372,7 @@ test "cards that are too small to give the outline an area are refused" {
 
 test "a card that would cover more pixels than a float can count is refused" {
   (width, height) = each((1e300, 1.0), (1.0, 1e300))
-  stand = Stand { ..stand_of([(0.0, 100.0, 0.0)]), card: Card { width, height, lift: 0.0 } }
+  stand = stand_of([(0.0, 100.0, 0.0)], Card { width, height, lift: 0.0 })
   expect project(stand, origin, 100, 100) succeeds
   expect project(stand, origin, 1_000_000_000, 1_000_000_000) fails :out_of_scale
 }
