@@ -1,10 +1,13 @@
 //! What the people who pack the bundles are given.
 
+mod common;
+
 use club::print::packing_list;
 use club::sample::{COLOR_NAMES, YELLOW};
+use common::{design_of, lines_after_total, plan_for, wall, BLACK, ORIGIN, WHITE};
 use std::collections::BTreeMap;
 use std::ops::Range;
-use stet_mosaic::{fill, Card, Design, Pixel, Plan, Point, Rgb, Seat, Stand, Supply};
+use stet_mosaic::{Pixel, Placement, Plan, Supply};
 
 #[test]
 fn the_packing_list_has_a_line_for_each_row_and_a_total() {
@@ -86,22 +89,14 @@ fn every_count_ends_under_its_color_however_long_the_names_and_counts_are() {
 
 /// The list for five seats that alternate between a yellow ground and white lettering.
 fn list_for_white_on_yellow(white_cards: u32) -> String {
-    let [white, black] = [255, 0].map(|level| Rgb { red: level, green: level, blue: level });
-    let pixels = [YELLOW, white, YELLOW, white, YELLOW]
-        .map(|color| Pixel { color, is_lettering: color == white });
-    let design = Design { width: 5, height: 1, pixels: pixels.to_vec(), backdrop: black };
-    let seats = [0.0, 1.0, 2.0, 3.0, 4.0].map(|x| Seat {
-        row: "A01".into(),
-        position: Point { x, y: 100.0, z: 0.0 },
-        is_blocked: false,
-        is_hard_to_see: false,
+    let design = design_of(5, 1, BLACK, |column, _| {
+        let is_lettering = column % 2 == 1;
+        Pixel { color: if is_lettering { WHITE } else { YELLOW }, is_lettering }
     });
-    let stand = Stand { seats: seats.to_vec(), card: Card { width: 1.0, height: 1.0, lift: 0.0 } };
-    let stock = [(white, white_cards), (YELLOW, 10), (black, 10)]
+    let stock = [(WHITE, white_cards), (YELLOW, 10), (BLACK, 10)]
         .map(|(color, count)| Supply { color, count });
 
-    let mut plan = Plan::with_defaults();
-    fill(&mut plan, &design, &stand, &Point { x: 2.0, y: 0.0, z: 0.0 }, &stock).unwrap();
+    let plan = plan_for(&design, &wall(5, 1, &[]), &ORIGIN, &stock, &Placement::Whole);
     packing_list(&plan, &["white", "yellow", "black"])
 }
 
@@ -138,55 +133,39 @@ fn lettering_on_gaps_comes_after_the_total_and_before_the_warning() {
     assert_eq!(packing_list(&plan, &COLOR_NAMES[..1]).lines().collect::<Vec<_>>(), expected);
 }
 
+const BLACK_AND_WHITE: [&str; 2] = ["black", "white"];
 const NO_LETTERING: &str = "Warning: no seat is in the lettering.";
 
 /// Plans a white design of 15 by 5 on three seats, with some columns black and marked. White is
 /// color 1.
-fn plan_with_stroke(columns: Range<usize>, is_blocked: [bool; 3]) -> Plan {
-    let [black, white] = [0, 255].map(|level| Rgb { red: level, green: level, blue: level });
-    let pixels = (0..75).map(|at| columns.contains(&(at % 15))).map(|is_lettering| Pixel {
-        color: if is_lettering { black } else { white },
-        is_lettering,
+fn plan_with_stroke(columns: Range<usize>, blocked: &[usize]) -> Plan {
+    let design = design_of(15, 5, WHITE, |column, _| {
+        let is_lettering = columns.contains(&column);
+        Pixel { color: if is_lettering { BLACK } else { WHITE }, is_lettering }
     });
-    let design = Design { width: 15, height: 5, pixels: pixels.collect(), backdrop: white };
-    let seats = [0, 1, 2].map(|index| Seat {
-        row: "A01".into(),
-        position: Point { x: index as f64, y: 100.0, z: 0.0 },
-        is_blocked: is_blocked[index],
-        is_hard_to_see: false,
-    });
-    let stand = Stand { seats: seats.to_vec(), card: Card { width: 1.0, height: 1.0, lift: 0.0 } };
-    let stock = [black, white].map(|color| Supply { color, count: 10 });
-
-    let mut plan = Plan::with_defaults();
-    fill(&mut plan, &design, &stand, &Point { x: 1.0, y: 0.0, z: 0.0 }, &stock).unwrap();
-    plan
-}
-
-fn lines_after_total(plan: &Plan) -> Vec<String> {
-    let list = packing_list(plan, &COLOR_NAMES[..2]);
-    assert!(list.ends_with('\n'));
-    list.lines().skip_while(|line| !line.starts_with("total")).skip(1).map(String::from).collect()
+    let stock = [BLACK, WHITE].map(|color| Supply { color, count: 10 });
+    plan_for(&design, &wall(3, 1, blocked), &ORIGIN, &stock, &Placement::Whole)
 }
 
 #[test]
 fn the_list_warns_of_a_word_that_is_too_thin_for_any_seat() {
-    let thin = plan_with_stroke(7..8, [false; 3]);
+    let thin = plan_with_stroke(7..8, &[]);
     assert_eq!(thin.cards, [Some(1); 3]);
-    assert_eq!(lines_after_total(&thin), [NO_LETTERING]);
+    assert_eq!(lines_after_total(&thin, &BLACK_AND_WHITE), [NO_LETTERING]);
 
-    let thick = plan_with_stroke(6..9, [false; 3]);
+    let thick = plan_with_stroke(6..9, &[]);
     assert_eq!(thick.cards, [Some(1), Some(0), Some(1)]);
-    assert!(lines_after_total(&thick).is_empty());
-    assert!(lines_after_total(&plan_with_stroke(0..0, [false; 3])).is_empty());
+    assert!(lines_after_total(&thick, &BLACK_AND_WHITE).is_empty());
+    assert!(lines_after_total(&plan_with_stroke(0..0, &[]), &BLACK_AND_WHITE).is_empty());
 }
 
 #[test]
 fn the_list_ends_with_a_warning_just_when_a_marked_word_gets_no_cards() {
     for start in 0..15 {
         for end in start..=15 {
-            for blocked in 0..8 {
-                let plan = plan_with_stroke(start..end, [1, 2, 4].map(|bit| blocked & bit != 0));
+            for bits in 0..8 {
+                let blocked: Vec<usize> = (0..3).filter(|seat| bits & (1 << seat) != 0).collect();
+                let plan = plan_with_stroke(start..end, &blocked);
                 let mut expected = Vec::new();
                 if plan.marked_on_gaps > 0 {
                     let (on_gaps, marked) = (plan.marked_on_gaps, 5 * (end - start));
@@ -197,7 +176,8 @@ fn the_list_ends_with_a_warning_just_when_a_marked_word_gets_no_cards() {
                     expected.push(NO_LETTERING.into());
                 }
 
-                assert_eq!(lines_after_total(&plan), expected, "{start}..{end}, {blocked:03b}");
+                let lines = lines_after_total(&plan, &BLACK_AND_WHITE);
+                assert_eq!(lines, expected, "{start}..{end}, {blocked:?}");
             }
         }
     }

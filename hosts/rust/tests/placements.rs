@@ -1,43 +1,25 @@
 //! Chooses where the picture goes, as the club's tool would.
 
-use club::print::packing_list;
+mod common;
+
 use club::sample::{design, stand, stock, COLOR_NAMES, VIEWPOINT};
+use common::{design_of, lines_after_total, pin, plan_for, wall, ORIGIN};
 use stet_mosaic::{
-    fill, fill_placed, place, project, stet, BadPin, Card, Design, FillPlacedFailure, Pin, Pixel,
-    PlaceFailure, Placement, Plan, Point, Seat, Stand,
+    fill, fill_placed, place, project, stet, BadPin, Design, FillPlacedFailure, Pixel,
+    PlaceFailure, Placement, Plan,
 };
-
-const OPPOSITE: Point = Point { x: 5.5, y: 0.0, z: 1.5 };
-
-/// Four rows of twelve seats, from the top left.
-fn wall(blocked: &[usize]) -> Stand {
-    let seats = (0..48).map(|index| Seat {
-        row: (index / 12).to_string(),
-        position: Point { x: (index % 12) as f64, y: 100.0, z: (3 - index / 12) as f64 },
-        is_blocked: blocked.contains(&index),
-        is_hard_to_see: false,
-    });
-
-    Stand { seats: seats.collect(), card: Card { width: 1.0, height: 1.0, lift: 0.0 } }
-}
 
 fn word() -> Design {
     let [black, white, green] = [0, 1, 2].map(|color| stock()[color].color);
-    let pixels = ["gggg", "gWwg", "wgWg", "gggg"].concat().into_bytes().into_iter().map(|letter| {
+    design_of(4, 4, black, |column, row| {
+        let letter = ["gggg", "gWwg", "wgWg", "gggg"][row].as_bytes()[column];
         Pixel { color: if letter == b'g' { green } else { white }, is_lettering: letter == b'W' }
-    });
-
-    Design { width: 4, height: 4, pixels: pixels.collect(), backdrop: black }
+    })
 }
 
-fn pin(x: f64, y: f64, seat: u64, zoom: f64) -> Placement {
-    Placement::Pinned(Pin { seat, x, y, zoom })
-}
-
-fn plan_for(stand: &Stand, placement: &Placement) -> Plan {
-    let mut plan = Plan::with_defaults();
-    fill_placed(&mut plan, &word(), stand, &OPPOSITE, &stock(), placement).unwrap();
-    plan
+/// Plans the word on a wall of 12 by 4.
+fn placed_plan(placement: &Placement, blocked: &[usize]) -> Plan {
+    plan_for(&word(), &wall(12, 4, blocked), &ORIGIN, &stock(), placement)
 }
 
 #[test]
@@ -56,7 +38,7 @@ fn the_calls_that_name_no_placement_mean_whole() {
 
 #[test]
 fn a_plan_and_its_preview_are_refused_alike() {
-    let before = plan_for(&wall(&[]), &pin(1.25, 1.25, 0, 2.0));
+    let (before, stand) = (placed_plan(&pin(1.25, 1.25, 0, 2.0), &[]), wall(12, 4, &[]));
     for (placement, reason) in [
         (pin(1.26, 1.25, 0, 2.0), BadPin::LetteringOffStand(1)),
         (pin(2.5, 2.5, 0, 2.0), BadPin::LetteringOffStand(2)),
@@ -64,12 +46,12 @@ fn a_plan_and_its_preview_are_refused_alike() {
         (pin(1.25, 1.25, u64::MAX, 2.0), BadPin::NoSuchSeat(u64::MAX)),
     ] {
         let mut plan = before.clone();
-        let filled = fill_placed(&mut plan, &word(), &wall(&[]), &OPPOSITE, &stock(), &placement);
+        let filled = fill_placed(&mut plan, &word(), &stand, &ORIGIN, &stock(), &placement);
         let Err(stet::Error::Failed(failure)) = filled else { panic!("{filled:?}") };
         assert_eq!(failure, FillPlacedFailure::BadPin(reason.clone()));
         assert_eq!(plan, before);
 
-        let placed = place(&word(), &wall(&[]), &OPPOSITE, &placement);
+        let placed = place(&word(), &stand, &ORIGIN, &placement);
         let Err(stet::Error::Failed(failure)) = placed else { panic!("{placed:?}") };
         assert_eq!(failure, PlaceFailure::BadPin(reason));
     }
@@ -77,20 +59,19 @@ fn a_plan_and_its_preview_are_refused_alike() {
 
 #[test]
 fn a_malformed_pin_is_rejected_before_anything_else() {
-    let before = plan_for(&wall(&[]), &pin(1.25, 1.25, 0, 2.0));
+    let (before, stand) = (placed_plan(&pin(1.25, 1.25, 0, 2.0), &[]), wall(12, 4, &[]));
     let zooms = [0.0, -1.0, f64::NAN, f64::INFINITY]
         .map(|zoom| (pin(1.25, 1.25, 48, zoom), "a zoom must be finite and over 0"));
     let points = [(f64::NAN, 1.0), (1.0, f64::NEG_INFINITY)]
         .map(|(x, y)| (pin(x, y, 48, 2.0), "a coordinate must be a finite number"));
     for (placement, reason) in zooms.iter().chain(&points) {
         let mut plan = before.clone();
-        let error =
-            fill_placed(&mut plan, &word(), &wall(&[]), &OPPOSITE, &[], placement).unwrap_err();
+        let error = fill_placed(&mut plan, &word(), &stand, &ORIGIN, &[], placement).unwrap_err();
         assert!(matches!(error, stet::Error::Call(_)));
         assert!(error.to_string().contains(reason), "{error}");
         assert_eq!(plan, before);
 
-        let error = place(&word(), &wall(&[]), &OPPOSITE, placement).unwrap_err();
+        let error = place(&word(), &stand, &ORIGIN, placement).unwrap_err();
         assert!(matches!(error, stet::Error::Call(_)));
     }
 }
@@ -98,9 +79,8 @@ fn a_malformed_pin_is_rejected_before_anything_else() {
 #[test]
 fn the_packing_list_mentions_gaps_only_if_some_lettering_is_on_one() {
     let after_total = |blocked: &[usize]| {
-        let list = packing_list(&plan_for(&wall(blocked), &Placement::Full), &COLOR_NAMES);
-        let mut lines = list.lines().skip_while(|line| !line.starts_with("total"));
-        lines.nth(1).map(String::from)
+        let plan = placed_plan(&Placement::Full, blocked);
+        lines_after_total(&plan, &COLOR_NAMES).into_iter().next()
     };
 
     assert!(!after_total(&[4, 5, 16]).is_some_and(|line| line.contains("gaps")));

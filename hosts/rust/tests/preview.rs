@@ -1,14 +1,13 @@
 //! Reads back the picture that the club is shown.
 
+mod common;
+
 use club::print::preview;
 use club::sample;
+use common::{design_of, pin, plan_for, seat_at, wall, BLACK, ORIGIN, RED};
 use stet_mosaic::{
-    fill_placed, place, Card, Design, Patch, Pin, Pixel, Placement, Plan, Point, Rgb, Seat, Stand,
-    Supply,
+    place, Card, Design, Patch, Pixel, Placement, Plan, Point, Rgb, Seat, Stand, Supply,
 };
-
-const RED: Rgb = Rgb { red: 200, green: 0, blue: 0 };
-const BLACK: Rgb = Rgb { red: 0, green: 0, blue: 0 };
 
 /// Each rectangle is its left, top, width and height.
 struct Drawing {
@@ -38,14 +37,12 @@ fn read(svg: &str) -> Drawing {
     Drawing { frame: frame.try_into().unwrap(), cards: cards.collect() }
 }
 
-fn seat_at(x: f64, y: f64, z: f64) -> Seat {
-    Seat { row: "A".into(), position: Point { x, y, z }, is_blocked: false, is_hard_to_see: false }
-}
-
-fn design_of(width: usize, height: usize, color_at: impl Fn(usize) -> Rgb) -> Design {
-    let pixels =
-        (0..width * height).map(|at| Pixel { color: color_at(at % width), is_lettering: false });
-    Design { width, height, pixels: pixels.collect(), backdrop: BLACK }
+/// Upright stripes of equal width, with no lettering.
+fn stripes(width: usize, height: usize, colors: &[Rgb]) -> Design {
+    design_of(width, height, BLACK, |column, _| Pixel {
+        color: colors[column * colors.len() / width],
+        is_lettering: false,
+    })
 }
 
 fn drawn(
@@ -55,8 +52,7 @@ fn drawn(
     stock: &[Supply],
     placement: &Placement,
 ) -> (Plan, Vec<Patch>, Drawing) {
-    let mut plan = Plan::with_defaults();
-    fill_placed(&mut plan, design, stand, viewpoint, stock, placement).unwrap();
+    let plan = plan_for(design, stand, viewpoint, stock, placement);
     let patches = place(design, stand, viewpoint, placement).unwrap().patches;
     let drawing = read(&preview(&plan, &patches, stock));
     (plan, patches, drawing)
@@ -66,10 +62,10 @@ fn drawn(
 fn every_card_shows_though_the_design_has_two_pixels() {
     let seats = (0..18_000).map(|index| {
         let (row, place) = (f64::from(index / 450), f64::from(index % 450));
-        seat_at(0.5 * (place - 224.5), 0.8 * row, 0.5 * row)
+        seat_at("A", 0.5 * (place - 224.5), 0.8 * row, 0.5 * row)
     });
     let stand = Stand { seats: seats.collect(), card: Card { width: 0.5, height: 0.5, lift: 2.0 } };
-    let design = design_of(2, 1, |column| [RED, BLACK][column]);
+    let design = stripes(2, 1, &[RED, BLACK]);
     let stock = [RED, BLACK].map(|color| Supply { color, count: 9_000 });
     let viewpoint = Point { x: 0.0, y: -100.0, z: 20.0 };
 
@@ -80,13 +76,10 @@ fn every_card_shows_though_the_design_has_two_pixels() {
 
 #[test]
 fn three_cards_fill_the_frame_at_any_zoom() {
-    let seats = [0.0, 1.0, 2.0].map(|x| seat_at(x, 100.0, 0.0)).to_vec();
-    let stand = Stand { seats, card: Card { width: 1.0, height: 1.0, lift: 0.0 } };
-    let (design, stock) = (design_of(3, 1, |_| RED), [Supply { color: RED, count: 3 }]);
+    let (design, stock) = (stripes(3, 1, &[RED]), [Supply { color: RED, count: 3 }]);
     for zoom in [10.0, 1_000.0] {
-        let pinned = Placement::Pinned(Pin { seat: 1, x: 1.5, y: 0.5, zoom });
-        let (_, _, drawing) =
-            drawn(&design, &stand, &Point { x: 1.0, y: 0.0, z: 0.0 }, &stock, &pinned);
+        let pinned = pin(1.5, 0.5, 1, zoom);
+        let (_, _, drawing) = drawn(&design, &wall(3, 1, &[]), &ORIGIN, &stock, &pinned);
 
         let [left, top, width, side] = drawing.frame;
         let is_near = |a: f64, b: f64| (a - b).abs() < side / 100.0;
@@ -140,7 +133,7 @@ fn each_card_is_in_its_place_whatever_the_design_and_the_placement() {
     let mut placements = vec![Placement::Whole, Placement::Full];
     for zoom in [1e-200, 1e-3, 1.0, 10.0, 1e3, 1e7] {
         for (x, y) in [(0.5, 0.5), (4_000.0, 900.0), (-700.0, -30.0)] {
-            placements.push(Placement::Pinned(Pin { seat: 7, x, y, zoom }));
+            placements.push(pin(x, y, 7, zoom));
         }
     }
 
@@ -151,8 +144,9 @@ fn each_card_is_in_its_place_whatever_the_design_and_the_placement() {
     }
 
     let stock = sample::stock();
+    let colors: Vec<Rgb> = stock.iter().map(|supply| supply.color).collect();
     for (width, height) in [(1, 1), (2, 1), (1, 3_000), (400, 100), (100_000, 1)] {
-        let design = design_of(width, height, |column| stock[column * 6 / width].color);
+        let design = stripes(width, height, &colors);
         for (card_width, card_height) in [(0.5, 0.5), (0.01, 3.0), (3.0, 0.01)] {
             let card = Card { width: card_width, height: card_height, lift: 2.0 };
             let stand = Stand { seats: seats.clone(), card };
