@@ -1,23 +1,37 @@
 //! Plans more seats than any stadium has, from a large photograph, with every card needed.
 
+mod common;
+
+use common::{design_of, pin, plan_for, seat_at, BLACK};
 use std::f64::consts::TAU;
 use std::time::{Duration, Instant};
-use stet_mosaic::{
-    fill, fill_placed, Card, Design, Pin, Pixel, Placement, Plan, Point, Rgb, Seat, Stand, Supply,
-};
+use stet_mosaic::{Card, Design, Pixel, Placement, Plan, Point, Rgb, Stand, Supply};
 
 const ROWS: usize = 200;
 const SEATS_PER_ROW: usize = 600;
 
+const HIGH_UP: Point = Point { x: 150.0, y: -200.0, z: 30.0 };
+const GROUND_LEVEL: Point = Point { z: 0.0, ..HIGH_UP };
+
 fn stand() -> Stand {
     let seats = (0..ROWS * SEATS_PER_ROW).map(|index| {
-        let (row, place) = (index / SEATS_PER_ROW, index % SEATS_PER_ROW);
-        let (x, y, z) = (0.5 * place as f64, 0.8 * row as f64, 0.6 * row as f64);
-        let position = Point { x, y, z };
-        Seat { row: row.to_string(), position, is_blocked: false, is_hard_to_see: false }
+        let (row, column) = (index / SEATS_PER_ROW, index % SEATS_PER_ROW);
+        seat_at(row, 0.5 * column as f64, 0.8 * row as f64, 0.6 * row as f64)
     });
 
     Stand { seats: seats.collect(), card: Card { width: 0.5, height: 0.5, lift: 2.0 } }
+}
+
+fn timed_plan(
+    design: &Design,
+    stand: &Stand,
+    viewpoint: &Point,
+    stock: &[Supply],
+    placement: &Placement,
+) -> (Plan, Duration) {
+    let start = Instant::now();
+    let plan = plan_for(design, stand, viewpoint, stock, placement);
+    (plan, start.elapsed())
 }
 
 fn noise(index: usize) -> Rgb {
@@ -27,30 +41,24 @@ fn noise(index: usize) -> Rgb {
 
 /// No two neighboring pixels match, so few seats tie. A band across the middle is lettering.
 fn photograph() -> Design {
-    let (width, height) = (4096, 2048);
-    let pixels = (0..width * height).map(|index| {
-        let (x, y) = (index % width, index / width);
-        let color = Rgb { red: (x / 16) as u8, green: (y / 8) as u8, blue: noise(index).red };
+    design_of(4096, 2048, noise(0), |x, y| {
+        let blue = noise(y * 4096 + x).red;
+        let color = Rgb { red: (x / 16) as u8, green: (y / 8) as u8, blue };
         Pixel { color, is_lettering: (900..1200).contains(&y) }
-    });
-
-    Design { width, height, pixels: pixels.collect(), backdrop: noise(0) }
+    })
 }
 
 #[test]
 fn a_whole_stadium_uses_every_card() {
     let (design, stand) = (photograph(), stand());
-    let viewpoint = Point { x: 150.0, y: -200.0, z: 30.0 };
     for color_count in [8, 32] {
         let count = stand.seats.len() / color_count;
         let stock: Vec<Supply> = (0..color_count)
             .map(|color| Supply { color: noise(color), count: count as u32 })
             .collect();
 
-        let mut plan = Plan::with_defaults();
-        let start = Instant::now();
-        fill(&mut plan, &design, &stand, &viewpoint, &stock).unwrap();
-        println!("{color_count} colors took {:.2?}", start.elapsed());
+        let (plan, time) = timed_plan(&design, &stand, &HIGH_UP, &stock, &Placement::Whole);
+        println!("{color_count} colors took {time:.2?}");
 
         assert_eq!(plan.bundles.len(), ROWS);
         for color in 0..color_count {
@@ -79,10 +87,7 @@ fn colors_that_count_as_one_add_little_time() {
             pixel.color = Rgb { red: red + off, green, blue: blue + levels_off - off };
         }
 
-        let mut plan = Plan::with_defaults();
-        let start = Instant::now();
-        fill(&mut plan, &design, &stand, &Point { x: 150.0, y: -200.0, z: 30.0 }, &stock).unwrap();
-        (plan, start.elapsed())
+        timed_plan(&design, &stand, &HIGH_UP, &stock, &Placement::Whole)
     };
 
     let ((flat, plain), (uneven, time)) = (plan_with(0), plan_with(3));
@@ -96,7 +101,6 @@ fn colors_that_count_as_one_add_little_time() {
 #[test]
 fn flags_add_little_time() {
     let (design, mut stand) = (photograph(), stand());
-    let viewpoint = Point { x: 150.0, y: -200.0, z: 30.0 };
     let count = stand.seats.len() as u32 / 16;
     let stock: Vec<Supply> = (0..16).map(|color| Supply { color: noise(color), count }).collect();
     let mut time_with = |is_flagged: fn(usize) -> bool| {
@@ -104,11 +108,9 @@ fn flags_add_little_time() {
             seat.is_hard_to_see = is_flagged(index);
         }
 
-        let mut plan = Plan::with_defaults();
-        let start = Instant::now();
-        fill(&mut plan, &design, &stand, &viewpoint, &stock).unwrap();
+        let (plan, time) = timed_plan(&design, &stand, &HIGH_UP, &stock, &Placement::Whole);
         assert_eq!(plan.cards.iter().flatten().count(), stand.seats.len());
-        start.elapsed()
+        time
     };
 
     let plain = time_with(|_| false);
@@ -125,17 +127,10 @@ fn flags_add_little_time() {
 
 /// Plans a black picture in black cards, so all of its lettering is unreadable if it has any ground.
 fn plan_in_black(stand: &Stand, is_lettering: impl Fn(usize) -> bool) -> (Plan, Duration) {
-    let color = Rgb { red: 0, green: 0, blue: 0 };
-    let (width, height) = (100, 40);
-    let pixels =
-        (0..width * height).map(|at| Pixel { color, is_lettering: is_lettering(at % width) });
-    let design = Design { width, height, pixels: pixels.collect(), backdrop: color };
-    let stock = [Supply { color, count: stand.seats.len() as u32 }];
-
-    let mut plan = Plan::with_defaults();
-    let start = Instant::now();
-    fill(&mut plan, &design, stand, &Point { x: 150.0, y: -200.0, z: 0.0 }, &stock).unwrap();
-    (plan, start.elapsed())
+    let design =
+        design_of(100, 40, BLACK, |x, _| Pixel { color: BLACK, is_lettering: is_lettering(x) });
+    let stock = [Supply { color: BLACK, count: stand.seats.len() as u32 }];
+    timed_plan(&design, stand, &GROUND_LEVEL, &stock, &Placement::Whole)
 }
 
 /// Half of the seats are in a ring, and are all almost equally near to the rest, at its center.
@@ -185,19 +180,16 @@ fn ring_of_huge_cards() -> Stand {
 
 /// A black picture of 8 megapixels. Its lettering is an oval, which has many corners.
 fn oval(width: usize, radius: f64) -> Design {
-    let (color, height) = (Rgb { red: 0, green: 0, blue: 0 }, (8 << 20) / width);
+    let height = (8 << 20) / width;
     let from_middle = |at: usize, size: usize| (at as f64 + 0.5) / size as f64 - 0.5;
-    let pixels = (0..width * height).map(|at| {
-        let (x, y) = (from_middle(at % width, width), from_middle(at / width, height));
-        Pixel { color, is_lettering: x * x + y * y < radius * radius }
-    });
-
-    Design { width, height, pixels: pixels.collect(), backdrop: color }
+    design_of(width, height, BLACK, |column, row| {
+        let (x, y) = (from_middle(column, width), from_middle(row, height));
+        Pixel { color: BLACK, is_lettering: x * x + y * y < radius * radius }
+    })
 }
 
 #[test]
 fn a_placement_adds_little_time_however_many_pixels_are_marked() {
-    let viewpoint = Point { x: 150.0, y: -200.0, z: 0.0 };
     for (stand, seat) in [(stand(), 60_300), (ring_of_huge_cards(), 0)] {
         let (_, plain) = plan_in_black(&stand, |_| false);
         for (width, radius) in [(4096, 0.45), (4096, 1.0), (1, 0.45), (8 << 20, 0.45)] {
@@ -205,12 +197,8 @@ fn a_placement_adds_little_time_however_many_pixels_are_marked() {
             let marked = design.pixels.iter().filter(|pixel| pixel.is_lettering).count();
             let stock = [Supply { color: design.backdrop, count: stand.seats.len() as u32 }];
             let (x, y) = (design.width as f64 / 2.0, design.height as f64 / 2.0);
-            let pinned = Placement::Pinned(Pin { seat, x, y, zoom: 0.4 });
-            for placement in [Placement::Whole, Placement::Full, pinned] {
-                let mut plan = Plan::with_defaults();
-                let start = Instant::now();
-                fill_placed(&mut plan, &design, &stand, &viewpoint, &stock, &placement).unwrap();
-                let time = start.elapsed();
+            for placement in [Placement::Whole, Placement::Full, pin(x, y, seat, 0.4)] {
+                let (plan, time) = timed_plan(&design, &stand, &GROUND_LEVEL, &stock, &placement);
                 println!("{placement:?}, {width} wide, took {time:.2?}, and plain {plain:.2?}");
                 assert_eq!(plan.marked_count, marked);
 
