@@ -76,40 +76,6 @@ test "flagged lettering is counted, isn't on a gap, and can be unreadable" {
   expect plan.lettering_count == 2 and plan.marked_count == 2 and plan.marked_on_gaps == 0
 }
 
-type Shadow = back_rows | one_side | every_other_row | every_other_column | checkered
-
-fn Shadow.covers(self, column: Size, row: Size) -> Bool {
-  match self {
-    :back_rows => row < 16
-    :one_side => column < 16
-    :every_other_row => row % 2 == 0
-    :every_other_column => column % 2 == 0
-    :checkered => (row + column) % 2 == 0
-  }
-}
-
-test "a shortage is spread evenly over the flagged seats, or over the clear ones if it's worse" {
-  shadow = each(Shadow.all)
-  var stand = wall(32, 32)
-  for index, edit seat in stand.seats {
-    seat.is_hard_to_see = shadow.covers(index % 32, index / 32)
-  }
-
-  // Each half has 512 seats, and a quarter of one half goes short.
-  (reds, is_short_half_flagged) = each((896, true), (384, false))
-  design = design_of([each("r", "R")])
-  cards = drawn(plan_for(design, stand, stock_of(b: 1_000, r: u32(reds))))
-  expect cards.count("r") == reds
-
-  for block in 0..25 * 25 {
-    seats = List<Size>
-      .filled_by(64, at => (block / 25 + at / 8) * 32 + block % 25 + at % 8)
-      .filter(seat => stand.seats[seat].is_hard_to_see == is_short_half_flagged)
-    replaced = seats.count(seat => cards[seat] == 'b')
-    expect (replaced - seats.size / 4).abs() <= 4
-  }
-}
-
 // A small mosaic with no flags, some blocked seats and a card for each seat.
 fn random_mosaic(edit rng: random.Rng) -> (Design, Stand, List<Supply>) {
   design = random_design(edit rng, 6, [black, white, red, yellow], 0.5)

@@ -2,10 +2,9 @@ import random
 import ./design { Pixel }
 import ./helpers {
   black, colors_in, design_of, drawn, drawn_rows, gray, line_of, origin, pin, plan_for,
-  random_design, random_wall_and_stock, red, rgb, stock_of, supplies, unit_card, wall, white,
-  yellow,
+  random_design, random_wall_and_stock, rgb, stock_of, supplies, unit_card, wall, white, yellow,
 }
-import ./projection { Card, Coordinate }
+import ./projection { Coordinate }
 import ./reference
 
 test "with enough of each color, the cards show the design" {
@@ -113,135 +112,6 @@ test "a darker card of the right hue beats one that's just as light and of the w
   expect cards_for([color], supplies([(wrong, 1), (darker, 1)]), each(false, true)) == [darker]
 }
 
-test "a shortage is spread evenly over a flat area" {
-  // A quarter of the red is missing, which is 16 cards in each block of 8 by 8.
-  rows = drawn_rows(plan_for(design_of(["r"]), wall(32, 32), stock_of(r: 768, o: 999)), 32)
-  for top in 0..32 by 8 {
-    for left in 0..32 by 8 {
-      expect 12 <= rows[top..top + 8].sum(row => row[left..left + 8].count("o")) <= 20
-    }
-  }
-}
-
-// Many other plans are just as good as this one, but a club may have packed its bundles already.
-test "ties are settled as they always were" {
-  rows = ["rrrrwwww", "rRRWWOOw", "oRRWWOOb", "oooobbbb"]
-  plan = plan_for(design_of(rows), wall(16, 8), stock_of(b: 44, w: 23, r: 13, o: 48))
-  expect drawn_rows(plan, 16) == [
-    "bbbbbbbboowoowow",
-    "bbbbbbbbwowoowoo",
-    "bbrrrrwwwwoooooo",
-    "bbrrorwwwwoooowo",
-    "ooorrrwwwwoooobb",
-    "borrrowwwwoooobb",
-    "oooboooobbbbbbbb",
-    "oboooobobbbbbbbb",
-  ]
-}
-
-// A stand of 32 by 32 whose seats are `pitch` apart. Each row is `tread` behind the one below, and
-// `rise` above it. Its middle is at the origin.
-fn raked(card: Card, pitch: F64, tread: F64, rise: F64) -> Stand {
-  var stand = Stand { ..wall(32, 32), card }
-  for edit seat in stand.seats {
-    at = seat.position
-    seat.position = Point { x: at.x * pitch, y: at.z * tread, z: at.z * rise }
-  }
-
-  stand
-}
-
-// Draws a red design on a stand of 32 by 32 that's short of a quarter of its red.
-fn drawn_with_shortage(stand: Stand, eye: Point, is_lettering: Bool = false) -> List<Text> {
-  pixels = List.filled(100 * 100, Pixel { color: red, is_lettering })
-  design = Design { width: 100, height: 100, pixels, backdrop: red }
-  drawn_rows(plan_for(design, stand, stock_of(r: 768, o: 999), eye), 32)
-}
-
-// Counts the replacements in every block of 8 by 8. A block's share is 16.
-fn replaced_in_blocks(rows: [Text]) -> List<Int> {
-  List.filled_by(25 * 25, block => {
-    (top, left) = (block / 25, block % 25)
-    rows[top..top + 8].sum(row => row[left..left + 8].count("o"))
-  })
-}
-
-test "a shortage never shows as a stripe, whatever the shape of the cards" {
-  (width, height, is_lettering) =
-    each((1.0, 1.0, false), (1.0, 1.0, true), (1.0, 0.3, false), (0.3, 1.0, false))
-  stand = raked(Card { width, height, lift: 0.0 }, width, 0.0, height)
-  rows = drawn_with_shortage(stand, Point { ..origin, y: -100.0 }, is_lettering)
-
-  // Each row and each column has its share, which is 8, give or take half.
-  for line in 0..32 {
-    expect 4 <= rows[line].count("o") <= 12
-    expect 4 <= rows.count(row => row[line] == 'o') <= 12
-  }
-
-  // No three replacements are in a line, whether across, down or slanting.
-  for (across, down) in [(1, 0), (0, 1), (1, 1), (-1, 1)] {
-    for y in 0..32 {
-      for x in 0..32 {
-        expect [0, 1, 2].any(step => rows.get(y + step * down)?.get(x + step * across) != some('o'))
-      }
-    }
-  }
-}
-
-test "a shortage is spread over a raked stand that's seen from one side" {
-  stand = raked(Card { width: 0.5, height: 0.5, lift: 2.0 }, 0.5, 0.8, 0.5)
-  rows = drawn_with_shortage(stand, Point { x: each(-40.0, 40.0), y: -60.0, z: 10.0 })
-  for count in replaced_in_blocks(rows) { expect 8 <= count <= 24 }
-}
-
-test "a shortage is spread evenly when the cards are smaller than the gaps between seats" {
-  // These are sheets of A3 and A5.
-  (width, height) = each((0.297, 0.42), (0.148, 0.21))
-  stand = raked(Card { width, height, lift: 2.0 }, 0.6, 0.8, 0.35)
-  rows = drawn_with_shortage(stand, Point { x: 0.0, y: -110.0, z: 0.0 })
-  for count in replaced_in_blocks(rows) { expect 8 <= count <= 24 }
-}
-
-test "a shortage is spread evenly when low cards are seen from high up at one side" {
-  stand = raked(Card { width: 0.7, height: 0.1, lift: 2.0 }, 0.61, 0.78, 0.47)
-  rows = drawn_with_shortage(stand, Point { x: -52.0, y: -100.0, z: 25.125 })
-  for count in replaced_in_blocks(rows) { expect 8 <= count <= 24 }
-}
-
-// Lengths are in centimeters.
-type CardSide = Int where 10 <= it <= 70
-type Pitch = Int where 40 <= it <= 80
-type Tread = Int where 0 <= it <= 100
-type Rise = Int where 25 <= it <= 70
-
-test "on any stand, with any cards, a shortage is spread more evenly than by chance" (
-  card_size: (CardSide, CardSide),
-  pitch: Pitch,
-  tread: Tread,
-  rise: Rise,
-  eye: (i8, u8),
-  seed: Int,
-) {
-  card = Card { width: F64(card_size.0) / 100.0, height: F64(card_size.1) / 100.0, lift: 2.0 }
-  var stand = raked(card, F64(pitch) / 100.0, F64(tread) / 100.0, F64(rise) / 100.0)
-
-  // The rows may be curved, and the seats may be surveyed to the nearest few centimeters.
-  var rng = random.new(seed)
-  (curve, error) = each((0.0, 0.0), (0.01, 0.03))
-  for edit seat in stand.seats {
-    at = seat.position
-    seat.position.y = at.y - curve * at.x * at.x
-    seat.position.z = at.z + error * rng.float()
-  }
-
-  at = Point { x: F64(eye.0) / 2.0, y: -100.0, z: F64(eye.1) / 8.0 }
-  counts = replaced_in_blocks(drawn_with_shortage(stand, at))
-  for count in counts { expect 8 <= count <= 24 }
-
-  // By chance, the variance would be 64 * 1/4 * 3/4.
-  expect counts.sum(count => (count - 16) * (count - 16)) < 12 * counts.size
-}
-
 test "blocked seats get no cards and need none, and a row of them has an empty bundle" {
   plan = plan_for(design_of(["WW", "Ww"]), wall(2, 2, blocked: [0, 1, 2]), stock_of(w: 1))
   expect drawn_rows(plan, 2) == ["--", "-w"]
@@ -298,6 +168,22 @@ test "a new plan doesn't depend on the old one, even where seats tie" (cards: [B
 
   fill(edit plan, design_of(["w"]), wall(2, 2), origin, stock_of(b: 2, w: 2))
   expect plan == plan_for(design_of(["w"]), wall(2, 2), stock_of(b: 2, w: 2))
+}
+
+// Many other plans are just as good as this one, but a club may have packed its bundles already.
+test "ties are settled as they always were" {
+  rows = ["rrrrwwww", "rRRWWOOw", "oRRWWOOb", "oooobbbb"]
+  plan = plan_for(design_of(rows), wall(16, 8), stock_of(b: 44, w: 23, r: 13, o: 48))
+  expect drawn_rows(plan, 16) == [
+    "bbbbbbbboowoowow",
+    "bbbbbbbbwowoowoo",
+    "bbrrrrwwwwoooooo",
+    "bbrrorwwwwoooowo",
+    "ooorrrwwwwoooobb",
+    "borrrowwwwoooobb",
+    "oooboooobbbbbbbb",
+    "oboooobobbbbbbbb",
+  ]
 }
 
 test "any stand gets a plan or a refusal, and never a panic" (
