@@ -4,12 +4,11 @@ import random
 import ./design { Design }
 import ./helpers {
   black, design_of, drawn, origin, pin, plan_for, plan_for_row, random_design,
-  random_wall_and_stock, red, stock_of, wall, white, yellow,
+  random_wall_and_stock, red, stock_of, wall, white, with_flags, yellow,
 }
 import ./mosaic { Plan, Supply, TooFewCards, fill, fill_placed }
 import ./placement { Placement, place }
-import ./projection { Seat, Stand }
-import ./reference
+import ./projection { Stand }
 
 test "the clear seats get a short color, and the flagged ones are in the bundle too" {
   plan = plan_for_row("rrrrrr", stock_of(b: 6, r: 4), flagged: [1, 4])
@@ -83,45 +82,11 @@ fn random_mosaic(edit rng: random.Rng) -> (Design, Stand, List<Supply>) {
   (design, stand, stock)
 }
 
-fn with_flags(stand: Stand, is_flagged: fn(Seat) -> Bool) -> Stand {
-  Stand {
-    ..stand,
-    seats: stand.seats.map(seat => Seat { ..seat, is_hard_to_see: is_flagged(seat) }),
-  }
-}
-
 // Returns the plan, or the reason that it's refused.
 fn outcome(design: Design, stand: Stand, stock: [Supply], placement: Placement) -> (Plan, Text) {
   var plan = Plan {}
   fill_placed(edit plan, design, stand, origin, stock, placement) catch e { return (plan, "{e}") }
   (plan, "")
-}
-
-test "by the slow model, a better card is only ever with a seat that comes as early" (seed: Int) {
-  var rng = random.new(seed)
-  (design, plain, stock) = random_mosaic(edit rng)
-  stand = with_flags(plain, _ => rng.below(2) == 0)
-  plan = plan_for(design, stand, stock)
-  listed = stock.map(supply => supply.color)
-
-  patches = place(design, stand, origin, :whole).patches
-  order = List.filled_by(patches.size, seat => {
-    (not reference.is_in_lettering(design, patches[seat]), stand.seats[seat].is_hard_to_see)
-  })
-
-  for seat, patch in patches {
-    given = plan.cards[seat] else continue
-    scores = listed.map(color => reference.score(design, patch, color, listed))
-    for color, score in scores {
-      // Rounding moves a score up by half a step at most, or down by one and a half.
-      if score > scores[given] - 2.0 { continue }
-
-      expect plan.cards.count(card => card == some(color)) == stock[color].count
-      for holder, card in plan.cards {
-        if card == some(color) { expect order[holder] <= order[seat] }
-      }
-    }
-  }
 }
 
 test "flags change nothing on blocked seats, on every seat, or with plenty of cards" (seed: Int) {

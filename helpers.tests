@@ -113,6 +113,13 @@ pub fn wall(
   Stand { seats, card: Card { width: pitch, height: pitch, lift: 0.0 } }
 }
 
+pub fn with_flags(stand: Stand, is_flagged: fn(Seat) -> Bool) -> Stand {
+  Stand {
+    ..stand,
+    seats: stand.seats.map(seat => Seat { ..seat, is_hard_to_see: is_flagged(seat) }),
+  }
+}
+
 // A wall of 4 by 3 with some seats blocked and each one set back, and a card for each seat.
 pub fn random_wall_and_stock(edit rng: random.Rng, colors: [Rgb]) -> (Stand, List<Supply>) {
   var stand = wall(4, 3), stock = colors.map(color => Supply { color, count: 0 })
