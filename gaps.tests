@@ -1,5 +1,9 @@
 import random
-import ./helpers { black, design_of, random_design, wall }
+import ./helpers {
+  black, design_of, drawn, drawn_rows, origin, pin, plan_for, plenty, random_design, wall,
+}
+import ./mosaic { Plan, fill_placed }
+import ./projection { Stand }
 import ./reference
 
 test "a middle on a patch's edge is inside it, and so is one that's out by under a millionth" {
@@ -35,4 +39,33 @@ test "by the slow model, the count is right however the patches lie" (seed: Int)
   })
 
   expect marked_on_gaps(design, seats, patches) == reference.marked_on_gaps(design, seats, patches)
+}
+
+// A wall with a stairway in place of its middle column.
+fn split_wall(columns: Size, rows: Size) -> Stand {
+  var stand = wall(columns, rows)
+  stand.seats.retain(seat => seat.position.x != 0.0)
+  stand
+}
+
+test "what falls on a stairway is lost" {
+  plan = plan_for(design_of(["WrWrr", "rrWrW"]), split_wall(5, 2), plenty)
+  expect drawn_rows(plan, 4) == ["wrrr", "rrrw"]
+}
+
+test "a plan counts the marked pixels, and those that fall on a stairway" {
+  plan = plan_for(design_of(["rWr"]), split_wall(7, 1), plenty)
+  expect drawn(plan) == "bbrrbb"
+  expect plan.lettering_count == 0 and plan.marked_count == 1 and plan.marked_on_gaps == 1
+
+  wider = plan_for(design_of(["WWW"]), split_wall(7, 1), plenty)
+  expect wider.marked_count == 3 and wider.marked_on_gaps == 1
+}
+
+test "a pin can take the lettering off a stairway" {
+  var plan = Plan {}
+  pinned = pin(1.5, 0.5, 1, 1.0)
+  fill_placed(edit plan, design_of(["rWr"]), split_wall(7, 1), origin, plenty, pinned)
+  expect drawn(plan) == "rwrbbb"
+  expect plan.marked_count == 1 and plan.marked_on_gaps == 0
 }

@@ -96,9 +96,9 @@ test "flags change nothing on blocked seats, on every seat, or with plenty of ca
   expect outcome(design, with_flags(stand, seat => seat.is_blocked), stock, :whole) == plain
   expect outcome(design, with_flags(stand, _ => true), stock, :whole) == plain
 
-  plenty = stock.map(supply => Supply { ..supply, count: 12 })
-  expect outcome(design, with_flags(stand, _ => rng.below(2) == 0), plenty, :whole)
-    == outcome(design, stand, plenty, :whole)
+  ample = stock.map(supply => Supply { ..supply, count: 12 })
+  expect outcome(design, with_flags(stand, _ => rng.below(2) == 0), ample, :whole)
+    == outcome(design, stand, ample, :whole)
 }
 
 test "flags change no refusal, no zoom and no count" (seed: Int) {

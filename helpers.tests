@@ -71,6 +71,8 @@ pub fn stock_of(
   })
 }
 
+pub const plenty = stock_of(b: 50, w: 50, r: 50)
+
 // A stock of any colors, in the order that they're given.
 pub fn supplies(pairs: [(Rgb, u32)]) -> List<Supply> {
   pairs.map(((color, count)) => Supply { color, count })

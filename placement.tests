@@ -1,5 +1,9 @@
 import random
-import ./helpers { black, design_of, origin, pin, random_design, unmarked, wall }
+import ./helpers {
+  black, design_of, drawn_rows, origin, pin, plan_for, plenty, random_design, stock_of, unmarked,
+  wall,
+}
+import ./mosaic { Plan, Supply, TooFewCards, fill, fill_placed }
 import ./projection { Card, Seat }
 import ./reference
 
@@ -288,4 +292,120 @@ test "any placement on any stand gets finite patches or a refusal" (
 ) {
   placed = place(each(word, unmarked_word), stand, viewpoint, placement) catch _ { return }
   expect placed.zoom.is_finite() and placed.patches.all(patch => patch.is_finite())
+}
+
+// The tests above are of previews, and those below are of plans.
+
+fn placed_plan(
+  placement: Placement,
+  design: Design = word,
+  stock: [Supply] = plenty,
+  blocked: [Size] = [],
+) -> Plan {
+  var plan = Plan {}
+  fill_placed(edit plan, design, wall(12, 4, blocked), origin, stock, placement)
+  plan
+}
+
+test "a leaning stand shows the picture's corners" {
+  plan = plan_for(design_of(["Wrrr", "rrrW"]), leaning_stand, plenty)
+  expect drawn_rows(plan, 5) == ["bbbbb", "wrrrb", "brrrw", "bbbbb"]
+}
+
+test "the picture stays where it is on a leaning stand when seats are blocked" {
+  stand = wall(5, 4, blocked: [0, 1, 2, 3, 4, 5], lean: 1.0)
+  plan = plan_for(design_of(["Wrrr", "rrrW"]), stand, plenty)
+  expect drawn_rows(plan, 5) == ["-----", "-rrrb", "brrrw", "bbbbb"]
+  expect projection.project(stand, origin, 4, 2) == projection.project(leaning_stand, origin, 4, 2)
+}
+
+test "a stand that's wider than the picture shows the backdrop on each side" {
+  plan = plan_for(design_of(["Wrrr", "rrrW"]), wall(6, 2), plenty)
+  expect drawn_rows(plan, 6) == ["bwrrrb", "brrrwb"]
+}
+
+test "whole is what a call that names no placement gives" {
+  plan = placed_plan(:whole)
+  expect drawn_rows(plan, 12) == ["bbbbrrrrbbbb", "bbbbrwwrbbbb", "bbbbwrwrbbbb", "bbbbrrrrbbbb"]
+  expect plan.zoom == 1.0 and plan.marked_count == 2 and plan.marked_on_gaps == 0
+  expect plan.lettering_count == 2
+
+  var unnamed = placed_plan(:full, blocked: [4, 5, 16, 17])
+  fill(edit unnamed, word, wall(12, 4), origin, plenty)
+  expect unnamed == plan
+}
+
+test "full shows the picture as large as its lettering allows" {
+  plan = placed_plan(:full)
+  expect drawn_rows(plan, 12) == ["bbrrwwwwrrbb", "bbrrwwwwrrbb", "bbwwrrwwrrbb", "bbwwrrwwrrbb"]
+  expect (plan.zoom - 2.0).abs() < 1e-9 and plan.lettering_count == 8
+
+  plain = placed_plan(:full, unmarked_word)
+  expect drawn_rows(plain, 12) == ["rrrwwwwwwrrr", "rrrwwwwwwrrr", "wwwrrrwwwrrr", "wwwrrrwwwrrr"]
+  expect (plain.zoom - 3.0).abs() < 1e-9
+
+  cornered = placed_plan(:full, design_of(["Rrrr", "rWwr", "wrWr", "rrrr"]))
+  expect cornered.zoom == 1.0 and cornered.cards == placed_plan(:whole).cards
+}
+
+test "a pinned picture's lettering gets a scarce color first" {
+  plan = placed_plan(pin(1.25, 1.25, 0, 2.0))
+  expect drawn_rows(plan, 12) == ["wwwwrrbbbbbb", "wwwwrrbbbbbb", "rrwwrrbbbbbb", "rrwwrrbbbbbb"]
+
+  short = placed_plan(pin(1.25, 1.25, 0, 2.0), stock: stock_of(b: 50, w: 8, r: 50))
+  expect drawn_rows(short, 12) == ["wwrrrrbbbbbb", "wwrrrrbbbbbb", "rrwwrrbbbbbb", "rrwwrrbbbbbb"]
+  expect short.unreadable == []
+}
+
+test "a refused pin leaves the plan as it was, and too few cards are reported first" {
+  before = placed_plan(pin(1.25, 1.25, 0, 2.0))
+  var plan = copy before
+  (placement, reason) = each(
+    (pin(1.26, 1.25, 0, 2.0), BadPin.lettering_off_stand(1)),
+    (pin(2.5, 2.5, 0, 2.0), BadPin.lettering_off_stand(2)),
+    (pin(1.25, 1.25, 48, 2.0), BadPin.no_such_seat(48)),
+  )
+
+  stand = wall(12, 4)
+  expect fill_placed(edit plan, word, stand, origin, plenty, placement) fails BadPin(found)
+    and found == reason
+  expect plan == before and plan.zoom == 2.0
+
+  few = stock_of(b: 15, w: 16, r: 16)
+  expect fill_placed(edit plan, word, stand, origin, few, placement) fails TooFewCards { .. }
+  expect plan == before
+}
+
+test "blocked seats leave gaps under the lettering, but don't move it" {
+  // The first marked pixel's middle is on a corner of seat 17's patch.
+  on_gaps = each(0, 1)
+  blocked: List<Size> = if on_gaps == 0 { [4, 5, 16] } else { [4, 5, 16, 17] }
+  plan = placed_plan(:full, blocked: blocked)
+  expect plan.marked_count == 2 and plan.marked_on_gaps == on_gaps
+  expect place(word, wall(12, 4, blocked), origin, :full) == place(word, wall(12, 4), origin, :full)
+}
+
+test "with no seats, all of the lettering is on gaps, and there's nothing to pin it to" {
+  var plan = placed_plan(:full)
+  (empty, pinned) = (wall(0, 0), pin(1.0, 1.0, 0, 1.0))
+  fill_placed(edit plan, word, empty, origin, plenty, each(:whole, :full))
+  expect plan == Plan { zoom: 1.0, marked_count: 2, marked_on_gaps: 2 }
+  expect fill_placed(edit plan, word, empty, origin, plenty, pinned) fails BadPin.no_such_seat(0)
+}
+
+test "any pin gets a plan or a refusal, and never a panic" (
+  x: Coordinate,
+  y: Coordinate,
+  power: i16,
+  seat: u8,
+) {
+  zoom = F64.pow(2.0, F64(power % 1024))
+  var plan = Plan {}
+  design = each(word, design_of(["rw", "bo"]))
+  fill_placed(edit plan, design, wall(12, 4), origin, plenty, pin(x, y, seat % 50, zoom)) catch _ {
+    expect plan == Plan {}
+    return
+  }
+
+  expect plan.cards.size == 48 and plan.zoom == zoom
 }
