@@ -3,8 +3,9 @@
 import random
 import ./design { Design }
 import ./helpers {
-  black, design_of, drawn, origin, pin, plan_for, plan_for_row, random_design,
-  random_wall_and_stock, red, stock_of, wall, white, with_flags, yellow,
+  black, blue, colors_in, design_of, drawn, ink, line_of, marked, origin, pin, plan_for,
+  plan_for_row, random_design, random_wall_and_stock, red, stock_of, supplies, unmarked, wall,
+  white, with_flags, yellow,
 }
 import ./mosaic { Plan, Supply, TooFewCards, fill, fill_placed }
 import ./placement { Placement, place }
@@ -67,6 +68,17 @@ test "flagged lettering comes after clear lettering, but before clear background
   expect drawn(plan_for_row("WW", stock_of(b: 1, w: 1), flagged: [1])) == "wb"
   expect drawn(plan_for_row("Ww", stock_of(b: 1, w: 1), flagged: [0])) == "wb"
   expect drawn(plan_for_row("wWwW", stock_of(b: 1, w: 3), flagged: [0, 1])) == "bwww"
+}
+
+test "a flagged seat in printer's black keeps the black card only if it's lettering" {
+  stock = supplies([(black, 1), (blue, 1), (white, 1)])
+  stand = wall(3, 1, flagged: [0])
+  var design = line_of([marked(ink), unmarked(black), unmarked(white)], backdrop: white)
+  plan = plan_for(design, stand, stock)
+  expect colors_in(plan, stock) == [black, blue, white] and plan.unreadable == []
+
+  design.pixels[0].is_lettering = false
+  expect colors_in(plan_for(design, stand, stock), stock) == [blue, black, white]
 }
 
 test "flagged lettering is counted, isn't on a gap, and can be unreadable" {

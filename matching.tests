@@ -1,10 +1,10 @@
 // Which colors count as one, and what that does to a plan.
 
 import random
-import ./design { Design, Pixel, Rgb }
+import ./design { Design, Pixel }
 import ./helpers {
-  Dark, black, blue, colors_in, gray, ink, line_of, marked, plan_for, red, rgb, supplies, unmarked,
-  wall, white,
+  Dark, black, blue, colors_in, design_of, gray, ink, line_of, marked, plan_for, red, rgb, supplies,
+  unmarked, wall, white,
 }
 import ./mosaic { Plan, Supply }
 import ./reference
@@ -42,6 +42,12 @@ test "each batch of black keeps its own count and its own column" {
   stock = supplies([(ink, 1), (black, 2), (blue, 10)])
   design = line_of([marked(ink), marked(ink), marked(ink)], backdrop: white)
   expect plan_for(design, wall(3, 1), stock).bundles["0"] == [1, 2, 0]
+}
+
+test "a black with a count of 0 is still the first one listed" {
+  stock = supplies([(ink, 0), (blue, 3), (gray(45), 1), (white, 2)])
+  plan = plan_for_letter(black, white, stock)
+  expect colors_in(plan, stock)[1] == gray(45) and plan.bundles["0"] == [0, 0, 1, 2]
 }
 
 // Plans a wall of 100 by 40 with red cards for three quarters of it.
@@ -86,6 +92,22 @@ test "two cards that are 2 levels apart each go to their own color" {
   design = line_of([unmarked(red), unmarked(other)], backdrop: white)
   plan = plan_for(design, wall(2, 1), supplies([(other, 5), (red, 5)]))
   expect plan.cards == [some(1), some(0)]
+}
+
+test "the nearest card is measured in Oklab, and not in levels" {
+  stock = supplies([(rgb(202, 0, 0), 3), (rgb(200, 3, 0), 3)])
+  plan = plan_for(design_of(["rrr"], backdrop: white), wall(3, 1), stock)
+  expect colors_in(plan, stock) == List.filled(3, rgb(200, 3, 0))
+}
+
+test "with no black listed, a black that's near a card shares it as one flat color" {
+  stock = supplies([(gray(46), 1), (white, 2)])
+  plans = [gray(45), gray(46)].map(second => {
+    design = line_of([gray(46), second, white].map(unmarked), backdrop: white)
+    plan_for(design, wall(3, 1), stock)
+  })
+
+  expect plans[0].cards[0] == some(0) and plans[0] == plans[1]
 }
 
 fn counts_as(color: Rgb, other: Rgb, listed: [Rgb]) -> Bool {

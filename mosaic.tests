@@ -1,6 +1,8 @@
 // What a call does as a whole: what it replaces, what it refuses, and how it settles ties.
 
-import ./helpers { design_of, drawn, drawn_rows, origin, plan_for, stock_of, unit_card, wall }
+import ./helpers {
+  design_of, drawn, drawn_rows, origin, plan_for, red, stock_of, supplies, unit_card, wall, white,
+}
 
 test "with enough of each color, the cards show the design" {
   plan = plan_for(design_of(["rwb", "rro"]), wall(3, 2), stock_of(b: 9, w: 9, r: 9, o: 9))
@@ -41,6 +43,17 @@ test "a refusal leaves the plan untouched" {
 
   middle = Point { ..origin, y: 100.0 }
   expect fill(edit plan, design, wall(2, 2), middle, stock_of(b: 4)) fails BadView.no_direction
+  expect plan == before
+}
+
+test "a blocked seat behind the viewpoint has the view refused, and the plan untouched" {
+  (design, stock) = (design_of(["rrr"], backdrop: white), supplies([(red, 3)]))
+  var stand = wall(3, 1)
+  before = plan_for(design, stand, stock)
+  stand.seats.push(Seat { row: "0", position: Point { ..origin, y: -10.0 }, is_blocked: true })
+
+  var plan = copy before
+  expect fill(edit plan, design, stand, origin, stock) fails BadView.seat_out_of_view(3)
   expect plan == before
 }
 

@@ -1,7 +1,7 @@
 import random
 import ./helpers {
-  black, design_of, drawn_rows, origin, pin, plan_for, plenty, random_design, stock_of, unmarked,
-  wall,
+  black, blue, colors_in, design_of, drawn_rows, origin, pin, plan_for, plenty, random_design, red,
+  stock_of, supplies, unmarked, wall, white,
 }
 import ./mosaic { Plan, Supply, TooFewCards, fill, fill_placed }
 import ./projection { Card, Seat }
@@ -346,6 +346,15 @@ test "full shows the picture as large as its lettering allows" {
 
   cornered = placed_plan(:full, design_of(["Rrrr", "rWwr", "wrWr", "rrrr"]))
   expect cornered.zoom == 1.0 and cornered.cards == placed_plan(:whole).cards
+}
+
+test "full enlarges a tall picture until it covers a row, or until its lettering fills the row" {
+  stock = supplies([(red, 3), (white, 3), (blue, 3)])
+  (middle, zoom, side) = each(("w", 9.0, white), ("W", 3.0, blue))
+  var plan = Plan {}
+  design = design_of(["r", middle, "r"], backdrop: blue)
+  fill_placed(edit plan, design, wall(3, 1), origin, stock, :full)
+  expect is_near(plan.zoom, zoom) and colors_in(plan, stock) == [side, white, side]
 }
 
 test "a pinned picture's lettering gets a scarce color first" {

@@ -160,6 +160,16 @@ fn the_list_warns_of_a_word_that_is_too_thin_for_any_seat() {
 }
 
 #[test]
+fn a_stand_that_is_all_blocked_needs_no_stock_and_has_its_lettering_on_gaps() {
+    let design =
+        design_of(3, 1, WHITE, |column, _| Pixel { color: BLACK, is_lettering: column == 1 });
+    let plan = plan_for(&design, &wall(3, 1, &[0, 1, 2]), &ORIGIN, &[], &Placement::Whole);
+    assert_eq!(plan.cards, [None; 3]);
+    assert_eq!(plan.bundles, BTreeMap::from([("0".into(), vec![])]));
+    assert_eq!(lines_after_total(&plan, &[]), ["Lettering on gaps: 1 of 1 pixels.", NO_LETTERING]);
+}
+
+#[test]
 fn the_list_ends_with_a_warning_just_when_a_marked_word_gets_no_cards() {
     for start in 0..15 {
         for end in start..=15 {
