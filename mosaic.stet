@@ -2,8 +2,10 @@
 
 part proofs/mosaic
 
+import ./bundles { are_bundles_for, bundles_of }
 import ./dealing { Request }
 import ./design { Design, Rgb, Wish }
+import ./dithering
 import ./gaps
 import ./matching { Palette }
 import ./nearby
@@ -180,7 +182,7 @@ fn requests_of(design: Design, seats: [Seat], patches: [Patch], stock: [Supply])
   }
 
   palette = palette_of(stock)
-  turns = turns_of(patches)
+  turns = dithering.turns_of(patches)
   List.filled_by(patches.size, seat => Request {
     is_usable: not seats[seat].is_blocked,
     is_hard_to_see: seats[seat].is_hard_to_see,
@@ -195,94 +197,4 @@ spec fn is_wish_for(wish: Wish, design: Design, patch: Patch, palette: Palette) 
     and every color, card in palette.listed {
       wish.mismatches[color] == design.mismatch_under(patch, palette.shade_of(card), palette)
     }
-}
-
-// Gives neighbors very different turns, so that a shortage is spread thinly over a flat area and
-// doesn't show as a band. This is ordered dithering. It counts seats and not distances, since some
-// spacing of the seats would fall in step with any fixed grid.
-fn turns_of(patches: [Patch]) -> List<u32> {
-  claim result.size == patches.size
-
-  // These are 0.6180 and 0.1716 of the way around a u32. The first is the golden ratio, which gives
-  // any stretch of a line its share. The second was chosen by trial to stagger the lines.
-  step_across: u32 = 0x9e37_79b9
-  step_down: u32 = 0x2bec_3330
-
-  var turns = List<u32>.filled(patches.size, 0)
-  for down, line in lines_of(patches) {
-    for across, seat in line {
-      turns[seat] = u32.wrap(across) *% step_across +% u32.wrap(down) *% step_down
-    }
-  }
-
-  turns
-}
-
-// Sorts the seats into level lines as they're seen, from the top, and each line from the left.
-fn lines_of(patches: [Patch]) -> List<List<Size>> {
-  if patches.is_empty() { return [] }
-
-  // A line is about as deep as the seats are apart, whatever the size of the cards. It's a little
-  // less, so that rounding can't join two rows of a square grid.
-  bounds = projection.bounds_of(patches)
-  area = (bounds.right - bounds.left) * (bounds.bottom - bounds.top)
-  depth = 0.9 * (area / F64(patches.size)).sqrt()
-
-  seats = List<Size>.filled_by(patches.size, seat => seat)
-  var lines = List<List<Size>>()
-  for seat in seats.sorted_by(seat => patches[seat].top) {
-    if lines.last() is not some(line) or patches[seat].top > patches[line[0]].top + depth {
-      lines.push([])
-    }
-
-    lines[lines.size - 1].push(seat)
-  }
-
-  for edit line in lines { line.sort_by(seat => patches[seat].left) }
-  lines
-}
-
-// There's a bundle for each row and no other, and it counts the cards of that row's seats.
-spec fn are_bundles_for(
-  bundles: Map<Text, List<Size>>,
-  seats: [Seat],
-  cards: [Size?],
-  color_count: Int,
-) -> Bool {
-  cards.size == seats.size
-    and (every seat in seats { bundles.has(seat.row) })
-    and (every row, _ in bundles {
-      any seat in seats { seat.row == row }
-    })
-    and (every row, bundle in bundles {
-      bundle.size == color_count and every color, count in bundle {
-        count == range_list(0, seats.size)
-          .count(index => seats[index].row == row and cards[index] == some(color))
-      }
-    })
-}
-
-fn bundles_of(seats: [Seat], cards: [Size?], color_count: Size) -> Map<Text, List<Size>> {
-  require cards.size == seats.size
-  claim are_bundles_for(result, seats, cards, color_count)
-
-  var bundles = Map<Text, List<Size>>()
-  for index, seat in seats {
-    invariant every done in 0..index { bundles.has(seats[done].row) }
-    invariant every row, _ in bundles {
-      any done in 0..index { seats[done].row == row }
-    }
-
-    invariant every row, bundle in bundles {
-      bundle.size == color_count and every color, count in bundle {
-        count == range_list(0, index)
-          .count(done => seats[done].row == row and cards[done] == some(color))
-      }
-    }
-
-    edit bundle = bundles.get_or_insert_by(seat.row, () => List.filled(color_count, 0))
-    if cards[index] is some(color) { bundle[color] += 1 }
-  }
-
-  bundles
 }
