@@ -3,16 +3,9 @@
 
 part proofs/dealing
 
-import ./costs { Bid, Loss, Rank }
-import ./design { Wish }
+import ./costs { Bid, Loss }
+import ./requests { Request }
 import ./sharing
-
-// Where seats have an equal claim to a scarce color, the ones with the lower `turn` get it.
-pub data Request { is_usable: Bool, is_hard_to_see: Bool = false, wish: Wish, turn: Int }
-
-// A blocked seat is neither lettering nor ground.
-pub fn Request.is_lettering(self) -> Bool { @is_usable and @wish.is_lettering }
-pub fn Request.is_ground(self) -> Bool { @is_usable and not @wish.is_lettering }
 
 // Returns each seat's color, as an index into `stock`.
 pub fn deal(requests: [Request], stock: [Size]) -> List<Size?> {
@@ -194,17 +187,6 @@ fn penalty(mismatch: u16) -> Loss {
   steps = Int(mismatch)
   Loss(4 * steps + steps * steps / 10_000)
 }
-
-// The seats of each rank come out as if there were none below them, and only their ties are settled
-// to suit those. Lettering comes before background even if it's hard to see.
-table rank_of(is_lettering: Bool, is_hard_to_see: Bool) -> Rank {
-  true  | false => 3
-  true  | true  => 2
-  false | false => 1
-  false | true  => 0
-}
-
-fn Request.rank(self) -> Rank { rank_of(@wish.is_lettering, @is_hard_to_see) }
 
 fn bids_of(requests: [Request], queue: [Size]) -> List<Bid> {
   claim are_bids_of(result, requests, queue)

@@ -1,4 +1,5 @@
 import random
+import ./design { Wish }
 
 fn background(take mismatches: List<u16>, turn: Int = 0) -> Request {
   Request { is_usable: true, wish: Wish { is_lettering: false, mismatches }, turn }

@@ -3,15 +3,15 @@
 part proofs/mosaic
 
 import ./bundles { are_bundles_for, bundles_of }
-import ./dealing { Request }
-import ./design { Design, Rgb, Wish }
-import ./dithering
+import ./dealing
+import ./design { Design, Rgb }
 import ./gaps
 import ./matching { Palette }
 import ./nearby
 import ./placement { BadPin, Placed, Placement, place }
-import ./projection { BadView, Patch, Point, Seat, Stand }
+import ./projection { BadView, Point, Seat, Stand }
 import ./readability
+import ./requests { requests_of }
 
 // The cards of one color that the club owns. A plan names a color by its index in the stock.
 pub data Supply { color: Rgb, count: u32 }
@@ -80,21 +80,24 @@ export fn fill_placed(
   // **Lettering first.**
   claim if succeeds
       and place(design, stand, viewpoint, placement) returns projected
-      and requests_of(design, stand.seats, projected.patches, stock) returns asked {
+      and palette_of(stock) returns palette
+      and requests_of(design, stand.seats, projected.patches, palette) returns asked {
     dealing.is_lettering_first(asked, stock.map(supply => Size(supply.count)), plan.cards)
   }
 
   // **Clear seats first.**
   claim if succeeds
       and place(design, stand, viewpoint, placement) returns projected
-      and requests_of(design, stand.seats, projected.patches, stock) returns asked {
+      and palette_of(stock) returns palette
+      and requests_of(design, stand.seats, projected.patches, palette) returns asked {
     dealing.is_clear_first(asked, stock.map(supply => Size(supply.count)), plan.cards)
   }
 
   // **Where it matters most.**
   claim if succeeds
       and place(design, stand, viewpoint, placement) returns projected
-      and requests_of(design, stand.seats, projected.patches, stock) returns asked {
+      and palette_of(stock) returns palette
+      and requests_of(design, stand.seats, projected.patches, palette) returns asked {
     dealing.is_best(asked, stock.map(supply => Size(supply.count)), plan.cards)
   }
 
@@ -113,9 +116,9 @@ export fn fill_placed(
   // **Every unreadable seat, and no other.**
   claim if succeeds
       and place(design, stand, viewpoint, placement) returns projected
-      and requests_of(design, stand.seats, projected.patches, stock) returns asked
-      and nearby.places_of(projected.patches) returns places
-      and palette_of(stock) returns palette {
+      and palette_of(stock) returns palette
+      and requests_of(design, stand.seats, projected.patches, palette) returns asked
+      and nearby.places_of(projected.patches) returns places {
     shades = stock.map(supply => palette.shade_of(supply.color))
     readability.is_list_for(plan.unreadable, asked, places, plan.cards, shades)
   }
@@ -148,53 +151,31 @@ export fn fill_placed(
   }
 
   counts = stock.map(supply => Size(supply.count))
-  needed = stand.seats.count(seat => not seat.is_blocked)
-  owned = counts.sum()
-  if owned < needed { fail TooFewCards { needed, owned } }
-
+  check_enough_cards(counts, stand.seats)
   Placed { patches, zoom } = place(design, stand, viewpoint, placement)
-  requests = requests_of(design, stand.seats, patches, stock)
+
+  palette = palette_of(stock)
+  requests = requests_of(design, stand.seats, patches, palette)
   cards = dealing.deal(requests, counts)
   bundles = bundles_of(stand.seats, cards, stock.size)
+
+  // The rest is only reported, and changes no card.
   lettering_count = requests.count(request => request.is_lettering())
-  shades = palette_of(stock).shades
-  unreadable = readability.unreadable_seats(requests, nearby.places_of(patches), cards, shades)
+  places = nearby.places_of(patches)
+  unreadable = readability.unreadable_seats(requests, places, cards, palette.shades)
   marked_count = design.pixels.count(pixel => pixel.is_lettering)
   marked_on_gaps = gaps.marked_on_gaps(design, stand.seats, patches)
   plan = Plan { cards, bundles, lettering_count, unreadable, zoom, marked_count, marked_on_gaps }
+}
+
+fn check_enough_cards(counts: [Size], seats: [Seat]) fails TooFewCards {
+  needed = seats.count(seat => not seat.is_blocked)
+  owned = counts.sum()
+  if owned < needed { fail TooFewCards { needed, owned } }
 }
 
 fn palette_of(stock: [Supply]) -> Palette {
   claim result.listed == stock.map(supply => supply.color)
 
   Palette.of(stock.map(supply => supply.color))
-}
-
-fn requests_of(design: Design, seats: [Seat], patches: [Patch], stock: [Supply]) -> List<Request> {
-  require patches.size == seats.size
-
-  // This ties the rules about lettering and the best plan to the picture. Each seat's request comes
-  // from its own patch.
-  claim result.size == seats.size and every seat, request in result {
-    request.is_usable == not seats[seat].is_blocked
-      and request.is_hard_to_see == seats[seat].is_hard_to_see
-      and is_wish_for(request.wish, design, patches[seat], palette_of(stock))
-  }
-
-  palette = palette_of(stock)
-  turns = dithering.turns_of(patches)
-  List.filled_by(patches.size, seat => Request {
-    is_usable: not seats[seat].is_blocked,
-    is_hard_to_see: seats[seat].is_hard_to_see,
-    wish: design.wish_at(patches[seat], palette),
-    turn: turns[seat],
-  })
-}
-
-spec fn is_wish_for(wish: Wish, design: Design, patch: Patch, palette: Palette) -> Bool {
-  wish.is_lettering == design.is_lettering_under(patch)
-    and wish.mismatches.size == palette.listed.size
-    and every color, card in palette.listed {
-      wish.mismatches[color] == design.mismatch_under(patch, palette.shade_of(card), palette)
-    }
 }

@@ -1,8 +1,8 @@
 // Finds the seats in the lettering whose cards don't stand out from the ground around them.
 
-import ./dealing { Request }
 import ./design { Shade }
 import ./nearby { Place }
+import ./requests { Request }
 
 // Cards that are fewer steps apart than this look alike from across the pitch.
 const steps_to_stand_out = 1_000
