@@ -2,13 +2,8 @@
 
 part proofs/design
 
-import colors
-import vectors { Vec3, vec3 }
-import ./matching { Palette }
+import ./color { Palette, Rgb, Shade, distance, steps_between }
 import ./projection { Patch, PixelCount }
-
-// A color in sRGB.
-pub data Rgb { red: u8, green: u8, blue: u8 }
 
 pub data Pixel { color: Rgb, is_lettering: Bool }
 
@@ -35,18 +30,6 @@ pub data Wish { is_lettering: Bool, mismatches: List<u16> }
 // number is odd so that lettering and background can't tie.
 const samples_per_side = 5
 const sample_count = samples_per_side * samples_per_side
-
-// A mismatch is a distance in Oklab, where black to white is 1 and no two colors are further apart.
-// The eye can just notice about 0.02.
-const steps_from_black_to_white = 10_000.0
-
-// A color as the eye sees it, in Oklab.
-pub type Shade = Vec3<F64>
-
-pub fn Rgb.shade(self) -> Shade {
-  (lightness, a, b) = colors.rgb(@red, @green, @blue).to_oklab()
-  vec3(lightness, a, b)
-}
 
 // Returns the wish of the seat that covers `patch`. It's in the lettering if most of the patch is.
 pub fn Design.wish_at(self, patch: Patch, palette: Palette) -> Wish {
@@ -83,10 +66,6 @@ pub spec fn Design.mismatch_under(self, patch: Patch, card: Shade, palette: Pale
 
 spec fn mean_steps(points: [Pixel], card: Shade, palette: Palette) -> Int {
   points.sum(point => steps_between(palette.shade_of(point.color), card)) / max(points.size, 1)
-}
-
-pub spec fn steps_between(a: Shade, b: Shade) -> Int {
-  ((a - b).length() * 10_000.0).round().to_int() else 0
 }
 
 // What's at the middle of each cell, line by line, if the patch is cut into 5 by 5.
@@ -151,9 +130,4 @@ fn mismatch(runs: [Run], card: Shade) -> u16 {
 
   total = runs.sum(run => run.size * distance(run.shade, card))
   u16(total / runs.sum(run => run.size))
-}
-
-// This is a whole number, so that seats that cover the same color tie exactly.
-pub fn distance(a: Shade, b: Shade) -> Int {
-  ((a - b).length() * steps_from_black_to_white).round().to_int() else panic("a shade is finite")
 }

@@ -74,27 +74,6 @@ test "a seat outside the picture shows the backdrop" {
   expect not found.is_lettering and found.mismatches[3] == 0
 }
 
-test "no two colors are further apart than black and white" (a: Rgb, b: Rgb) {
-  expect 0 <= distance(a.shade(), b.shade()) <= 10_000
-}
-
-test "the primary colors have their published shades" {
-  (color, published) = each(
-    (pure_red, vec3(0.62796, 0.22486, 0.12585)),
-    (rgb(0, 255, 0), vec3(0.86644, -0.23389, 0.17950)),
-    (rgb(0, 0, 255), vec3(0.45201, -0.03246, -0.31153)),
-    (white, vec3(1.0, 0.0, 0.0)),
-    (black, vec3(0.0, 0.0, 0.0)),
-  )
-
-  expect (color.shade() - published).length() < 1e-5
-}
-
-test "the distance between any two colors is Oklab's, to the nearest step" (a: Rgb, b: Rgb) {
-  // The published formulas have ten digits, which could tip a half step either way.
-  expect (F64(distance(a.shade(), b.shade())) - reference.distance(a, b)).abs() < 0.501
-}
-
 test "any patch of any design is read as the slow model reads it" (seed: Int, cards: [Rgb; 3]) {
   var rng = random.new(seed)
 

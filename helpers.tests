@@ -1,7 +1,8 @@
 // The colors, designs, stocks and stands that the tests share.
 
 import random
-import ./design { Design, Pixel, Rgb }
+import ./color { Rgb }
+import ./design { Design, Pixel }
 import ./mosaic { Plan, Supply, fill }
 import ./placement { Pin, Placement, Zoom }
 import ./projection { Card, Point, Seat, Stand }

@@ -3,10 +3,10 @@
 part proofs/mosaic
 
 import ./bundles { are_bundles_for, bundles_of }
+import ./color { Palette, Rgb }
 import ./dealing
-import ./design { Design, Rgb }
+import ./design { Design }
 import ./gaps
-import ./matching { Palette }
 import ./nearby
 import ./placement { BadPin, Placed, Placement, place }
 import ./projection { BadView, Point, Seat, Stand }

@@ -1,6 +1,6 @@
 // Finds the seats in the lettering whose cards don't stand out from the ground around them.
 
-import ./design { Shade }
+import ./color { Shade }
 import ./nearby { Place }
 import ./requests { Request }
 
@@ -46,7 +46,7 @@ pub fn unreadable_seats(
 
 fn look_alike(a: Size?, b: Size?, palette: [Shade]) -> Bool {
   (some(first), some(second)) = (a, b) else panic("every usable seat has a card")
-  design.distance(palette[first], palette[second]) < steps_to_stand_out
+  color.distance(palette[first], palette[second]) < steps_to_stand_out
 }
 
 // The terms below state the rule with their own numbers and tests, so that a slip in the code can't
@@ -90,5 +90,5 @@ spec fn are_too_close(cards: [Size?], a: Int, b: Int, palette: [Shade]) -> Bool 
   some(some(second)) = cards.get(b) else return false
   first < palette.size
     and second < palette.size
-    and design.steps_between(palette[first], palette[second]) < 1_000
+    and color.steps_between(palette[first], palette[second]) < 1_000
 }

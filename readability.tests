@@ -1,7 +1,7 @@
 // What a plan says about lettering that doesn't stand out.
 
 import random
-import ./design { Rgb }
+import ./color { Rgb }
 import ./helpers {
   Dark, black, design_of, drawn, gray, line_of, marked, origin, plan_for, plan_for_row,
   random_design, rgb, stand_of, stock_of, supplies, unmarked, wall, yellow,

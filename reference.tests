@@ -1,7 +1,8 @@
 // A slow model of how the picture is read, for tests to compare with. It's written from the rules
 // in README.md and NOTES.md, and mustn't call the code that it checks.
 
-import ./design { Design, Pixel, Rgb }
+import ./color { Rgb }
+import ./design { Design, Pixel }
 import ./projection { Patch, Seat }
 
 // These are the formulas that Björn Ottosson published with Oklab.

@@ -1,9 +1,9 @@
 // Gathers what each seat asks for, which is all that's needed to deal the cards.
 
+import ./color { Palette }
 import ./costs { Rank }
 import ./design { Design, Wish }
 import ./dithering
-import ./matching { Palette }
 import ./projection { Patch, Seat }
 
 // Where seats have an equal claim to a scarce color, the ones with the lower `turn` get it.

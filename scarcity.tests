@@ -1,7 +1,8 @@
 // Which seats get a color that's scarce.
 
 import random
-import ./design { Design, Rgb }
+import ./color { Rgb }
+import ./design { Design }
 import ./helpers {
   black, design_of, drawn, origin, plan_for, random_design, random_wall_and_stock, red, stock_of,
   wall, white, with_flags, yellow,

@@ -1,6 +1,7 @@
 // Which card a seat gets when its own color is short or missing, among tones and hues.
 
-import ./design { Pixel, Rgb }
+import ./color { Rgb }
+import ./design { Pixel }
 import ./helpers { black, colors_in, gray, line_of, plan_for, rgb, supplies, wall, white, yellow }
 import ./mosaic { Supply }
 import ./reference

@@ -1,4 +1,4 @@
-// Which colors count as one, and what that does to a plan.
+// How far apart colors are, which ones count as one, and what that does to a plan.
 
 import random
 import ./design { Design, Pixel }
@@ -8,6 +8,27 @@ import ./helpers {
 }
 import ./mosaic { Plan, Supply }
 import ./reference
+
+test "no two colors are further apart than black and white" (a: Rgb, b: Rgb) {
+  expect 0 <= distance(a.shade(), b.shade()) <= 10_000
+}
+
+test "the primary colors have their published shades" {
+  (color, published) = each(
+    (rgb(255, 0, 0), vec3(0.62796, 0.22486, 0.12585)),
+    (rgb(0, 255, 0), vec3(0.86644, -0.23389, 0.17950)),
+    (rgb(0, 0, 255), vec3(0.45201, -0.03246, -0.31153)),
+    (white, vec3(1.0, 0.0, 0.0)),
+    (black, vec3(0.0, 0.0, 0.0)),
+  )
+
+  expect (color.shade() - published).length() < 1e-5
+}
+
+test "the distance between any two colors is Oklab's, to the nearest step" (a: Rgb, b: Rgb) {
+  // The published formulas have ten digits, which could tip a half step either way.
+  expect (F64(distance(a.shade(), b.shade())) - reference.distance(a, b)).abs() < 0.501
+}
 
 // Plans one letter with a seat of ground on each side.
 fn plan_for_letter(letter: Rgb, ground: Rgb, stock: [Supply]) -> Plan {

@@ -1,6 +1,28 @@
-// Decides which colors count as one, given the colors that the stock lists.
+// Says how far apart two colors look, and which ones count as one, given those that the stock
+// lists.
 
-import ./design { Rgb, Shade }
+import colors
+import vectors { Vec3, vec3 }
+
+// A color in sRGB.
+pub data Rgb { red: u8, green: u8, blue: u8 }
+
+// A color as the eye sees it, in Oklab.
+pub type Shade = Vec3<F64>
+
+pub fn Rgb.shade(self) -> Shade {
+  (lightness, a, b) = colors.rgb(@red, @green, @blue).to_oklab()
+  vec3(lightness, a, b)
+}
+
+// In Oklab, black to white is 1, and no two colors are further apart. The eye can just notice about
+// 0.02.
+const steps_from_black_to_white = 10_000.0
+
+// This is a whole number of steps, so that seats that cover the same color tie exactly.
+pub fn distance(a: Shade, b: Shade) -> Int {
+  ((a - b).length() * steps_from_black_to_white).round().to_int() else panic("a shade is finite")
+}
 
 // No channel of a black is over this. Oklab puts such colors far apart, but a crowd can't tell them
 // apart on cards.
@@ -91,6 +113,10 @@ fn gap(a: Shade, b: Shade) -> F64 { (a - b).length() }
 
 // The terms below state the rules with their own numbers, so that a slip in the code can't change
 // them too.
+pub spec fn steps_between(a: Shade, b: Shade) -> Int {
+  ((a - b).length() * 10_000.0).round().to_int() else 0
+}
+
 spec fn is_a_black(color: Rgb) -> Bool {
   color.red <= 45 and color.green <= 45 and color.blue <= 45
 }
