@@ -59,20 +59,17 @@ pub fn Palette.of(take listed: List<Rgb>) -> Palette {
 
 // Returns the shade that `color` counts as.
 pub fn Palette.shade_of(self, color: Rgb) -> Shade {
-  // A black counts as the first black that's listed. So two cards are only ever taken for one if
-  // both are blacks.
-  spec is_card = @listed.has(color) or (is_a_black(color) and @listed.any(is_a_black))
-  claim if is_card { is_shade_of_card(result, color, @listed) }
-
-  // Any other color counts as the nearest card that's within 3, and the rules go no further.
-  claim if not is_card {
-    if @listed.any(card => is_within_3(card, color)) {
-      any card in @listed {
-        is_nearest_within_3(card, color, @listed) and is_shade_of_card(result, card, @listed)
-      }
-    } else {
-      identical(result, color.shade())
+  claim if is_black_by_rule(color) and @listed.find_where(is_black_by_rule) is some(first) {
+    // A black counts as the first black that's listed.
+    identical(result, @listed[first].shade())
+  } else if not @listed.has(color) and @listed.any(card => is_close_by_rule(card, color)) {
+    // Any other color that's close to a card's, without being one, counts as the nearest such card.
+    any card in @listed {
+      is_nearest_close_card(card, color, @listed) and is_shade_of_card(result, card, @listed)
     }
+  } else {
+    // The rules go no further. So two cards are only ever taken for one if both are blacks.
+    identical(result, color.shade())
   }
 
   if is_black(color) and @listed.find_where(is_black) is some(first) { return @shades[first] }
@@ -82,12 +79,15 @@ pub fn Palette.shade_of(self, color: Rgb) -> Shade {
   for index, card in @listed {
     invariant not @listed[..index].has(color)
     invariant if nearest is some(best) {
-      best < index and is_nearest_within_3(@listed[best], color, @listed[..index])
+      best < index and is_nearest_close_card(@listed[best], color, @listed[..index])
     } else {
-      not @listed[..index].any(seen => is_within_3(seen, color))
+      not @listed[..index].any(seen => is_close_by_rule(seen, color))
     }
 
     if not is_close(card, color) { continue }
+
+    // A card's own color counts as that card. Leaving this to the distances would give the same
+    // answer, but the proof would then need to know that no two colors have the same shade.
     if card == color { return @shades[index] }
     if nearest is not some(other)
         or gap(@own_shades[index], shade) < gap(@own_shades[other], shade) {
@@ -112,32 +112,32 @@ fn is_close(a: Rgb, b: Rgb) -> Bool {
 fn gap(a: Shade, b: Shade) -> F64 { (a - b).length() }
 
 // The terms below state the rules with their own numbers, so that a slip in the code can't change
-// them too.
-pub spec fn steps_between(a: Shade, b: Shade) -> Int {
+// them too. So `is_black` is the code, and `is_black_by_rule` is the rule that it's held to.
+pub spec fn distance_by_rule(a: Shade, b: Shade) -> Int {
   ((a - b).length() * 10_000.0).round().to_int() else 0
 }
 
-spec fn is_a_black(color: Rgb) -> Bool {
+spec fn is_black_by_rule(color: Rgb) -> Bool {
   color.red <= 45 and color.green <= 45 and color.blue <= 45
 }
 
 spec fn is_shade_of_card(shade: Shade, card: Rgb, listed: [Rgb]) -> Bool {
-  if is_a_black(card) and listed.find_where(is_a_black) is some(first) {
+  if is_black_by_rule(card) and listed.find_where(is_black_by_rule) is some(first) {
     identical(shade, listed[first].shade())
   } else {
     identical(shade, card.shade())
   }
 }
 
-spec fn is_within_3(a: Rgb, b: Rgb) -> Bool {
+spec fn is_close_by_rule(a: Rgb, b: Rgb) -> Bool {
   -3 <= Int(a.red) - b.red <= 3
     and -3 <= Int(a.green) - b.green <= 3
     and -3 <= Int(a.blue) - b.blue <= 3
 }
 
-spec fn is_nearest_within_3(card: Rgb, color: Rgb, listed: [Rgb]) -> Bool {
-  is_within_3(card, color) and every other in listed {
-    not (is_within_3(other, color)
+spec fn is_nearest_close_card(card: Rgb, color: Rgb, listed: [Rgb]) -> Bool {
+  is_close_by_rule(card, color) and every other in listed {
+    not (is_close_by_rule(other, color)
       and (other.shade() - color.shade()).length() < (card.shade() - color.shade()).length())
   }
 }

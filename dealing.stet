@@ -20,7 +20,7 @@ pub fn deal(requests: [Request], stock: [Size]) -> List<Size?> {
   colors = sharing.share(bids, stock)
 
   // A better color always has a smaller penalty, so the cheapest color is still the nearest.
-  prove every a: u16, b: u16 { (a < b) == (penalty_for(a) < penalty_for(b)) }
+  prove every a: u16, b: u16 { (a < b) == (penalty_by_rule(a) < penalty_by_rule(b)) }
 
   // Were it otherwise, the two seats would lower the total cost by swapping.
   prove every place, seat in queue {
@@ -119,11 +119,11 @@ spec fn total_penalty(requests: [Request], cards: [Size?], group: Group) -> Int 
 spec fn penalty_at(requests: [Request], cards: [Size?], seat: Int, group: Group) -> Int {
   request = requests.get(seat) else return 0
   some(some(color)) = cards.get(seat) else return 0
-  if is_in(request, group) { penalty_for(request.wish.mismatches.get(color) else 0) } else { 0 }
+  if is_in(request, group) { penalty_by_rule(request.wish.mismatches.get(color) else 0) } else { 0 }
 }
 
 // This has its own numbers, so that a slip in `penalty` can't change the rule too.
-spec fn penalty_for(mismatch: Int) -> Int { 4 * mismatch + mismatch * mismatch / 10_000 }
+spec fn penalty_by_rule(mismatch: Int) -> Int { 4 * mismatch + mismatch * mismatch / 10_000 }
 
 // If a color would suit a seat in the lettering better than the one that it got, then every card of
 // that color is in use, and in the lettering.
@@ -182,7 +182,7 @@ fn queue_of(requests: [Request]) -> List<Size> {
 // two gray cards would gain the same from the darker card, and rounding would decide who gets it.
 // With it, rounding can only decide between seats, or cards, that the eye can barely tell apart.
 fn penalty(mismatch: u16) -> Loss {
-  claim result == penalty_for(mismatch)
+  claim result == penalty_by_rule(mismatch)
 
   steps = Int(mismatch)
   Loss(4 * steps + steps * steps / 10_000)
@@ -206,7 +206,7 @@ spec fn are_bids_of(bids: [Bid], requests: [Request], queue: [Size]) -> Bool {
       and bids[place].rank == requests[seat].rank()
       and bids[place].losses.size == requests[seat].wish.mismatches.size
       and every color, mismatch in requests[seat].wish.mismatches {
-        bids[place].losses[color] == penalty_for(mismatch)
+        bids[place].losses[color] == penalty_by_rule(mismatch)
       }
   }
 }

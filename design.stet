@@ -2,7 +2,7 @@
 
 part proofs/design
 
-import ./color { Palette, Rgb, Shade, distance, steps_between }
+import ./color { Palette, Rgb, Shade, distance, distance_by_rule }
 import ./projection { Patch, PixelCount }
 
 pub data Pixel { color: Rgb, is_lettering: Bool }
@@ -65,7 +65,7 @@ pub spec fn Design.mismatch_under(self, patch: Patch, card: Shade, palette: Pale
 }
 
 spec fn mean_steps(points: [Pixel], card: Shade, palette: Palette) -> Int {
-  points.sum(point => steps_between(palette.shade_of(point.color), card)) / max(points.size, 1)
+  points.sum(point => distance_by_rule(palette.shade_of(point.color), card)) / max(points.size, 1)
 }
 
 // What's at the middle of each cell, line by line, if the patch is cut into 5 by 5.
@@ -110,8 +110,8 @@ type Run { shade: Shade, size: Size }
 fn runs_of(samples: [Pixel], palette: Palette) -> List<Run> {
   claim result.sum(run => run.size) == samples.size
   claim every card: Shade {
-    result.sum(run => run.size * steps_between(run.shade, card))
-      == samples.sum(sample => steps_between(palette.shade_of(sample.color), card))
+    result.sum(run => run.size * distance_by_rule(run.shade, card))
+      == samples.sum(sample => distance_by_rule(palette.shade_of(sample.color), card))
   } by {
     runs_add_up(result, samples, palette, card)
   }
@@ -125,7 +125,7 @@ fn runs_of(samples: [Pixel], palette: Palette) -> List<Run> {
 // put a fringe of some third color along each edge, such as gray between black and white.
 fn mismatch(runs: [Run], card: Shade) -> u16 {
   claim result
-    == runs.sum(run => run.size * steps_between(run.shade, card))
+    == runs.sum(run => run.size * distance_by_rule(run.shade, card))
       / max(runs.sum(run => run.size), 1)
 
   total = runs.sum(run => run.size * distance(run.shade, card))

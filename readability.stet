@@ -90,5 +90,5 @@ spec fn are_too_close(cards: [Size?], a: Int, b: Int, palette: [Shade]) -> Bool 
   some(some(second)) = cards.get(b) else return false
   first < palette.size
     and second < palette.size
-    and color.steps_between(palette[first], palette[second]) < 1_000
+    and color.distance_by_rule(palette[first], palette[second]) < 1_000
 }

@@ -10,8 +10,8 @@ proof fn runs_add_up(runs: [Run], samples: [Pixel], palette: Palette, card: Shad
       and identical(runs[index].shade, palette.shade_of(chunk[0].color))
   }
 
-  claim runs.sum(run => run.size * steps_between(run.shade, card))
-    == samples.sum(sample => steps_between(palette.shade_of(sample.color), card))
+  claim runs.sum(run => run.size * distance_by_rule(run.shade, card))
+    == samples.sum(sample => distance_by_rule(palette.shade_of(sample.color), card))
 
   if samples.size > 0 {
     first = runs[0]
@@ -20,8 +20,8 @@ proof fn runs_add_up(runs: [Run], samples: [Pixel], palette: Palette, card: Shad
     // A run has one color, so each of its samples adds the same amount.
     prove every sample in samples[..first.size] { sample.color == samples[0].color }
     prove every n in 0..=first.size {
-      samples[..n].sum(sample => steps_between(palette.shade_of(sample.color), card))
-        == n * steps_between(first.shade, card)
+      samples[..n].sum(sample => distance_by_rule(palette.shade_of(sample.color), card))
+        == n * distance_by_rule(first.shade, card)
     }
   }
 }
