@@ -18,7 +18,7 @@
 15. The sample caller's drawing shows each usable seat's card in its place, whatever the design's size or the zoom. Its frame is the smallest rectangle around all of the patches, blocked seats included, and each card's edges are its patch's, to within a hundredth of its width and height.
 
 ## Other rules
-- A color's score at a seat is a distance in Oklab, and lower is better. It's counted in whole steps, with 10,000 from black to white. Every seat in a group counts the same, however far away it is.
+- A color's mismatch at a seat is a distance in Oklab, and lower is better. It's counted in whole steps, with 10,000 from black to white. Every seat in a group counts the same, however far away it is.
 - A color that's just too light to be a black, and whose nearest card within 3 is any batch of black, counts as the first black listed. A card with a count of 0 is still listed, under both rules on color.
 - A shortage in a fade moves each tone along to the next, so a seat may give up its own color to one that would look worse without it. It keeps its color if the swap would leave the two much further from the design in all.
 - Apart from lettering and flagged seats, the artist can't mark one area as more important than another. The backdrop has the same claim on a scarce color as the picture's background.

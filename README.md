@@ -63,7 +63,7 @@ Artwork seldom has exactly the colors of the cards, so there are two rules.
 - **Blacks.** A *black* is a color whose red, green and blue are each 45 or under. If the stock lists a black, even with a count of 0, then every black in the design, the backdrop and the stock counts as the first one listed. Each batch of black cards keeps its own count and its own column. If the stock lists no black, a black is like any other color, so it counts as a card that's within 3 of it.
 - **Colors close to a card's.** Any other color in the design or the backdrop whose red, green and blue are each within 3 of a listed card's counts as that card, or as the nearest if there are several. The nearest is measured in Oklab, unrounded. So with cards of (200, 0, 0), a (197, 3, 3) is that red, and a (204, 0, 0) isn't.
 
-Colors that count as one are one flat color when cards are shared, so a shortage is spread over all of them. Scores and readability go by what each color counts as.
+Colors that count as one are one flat color when cards are shared, so a shortage is spread over all of them. Mismatches and readability go by what each color counts as.
 
 **The rules go no further.** Every other color counts as itself, however like another it looks. Two colors in the design aren't joined just for being close to each other, and two cards are only taken for one if both are blacks.
 
@@ -148,13 +148,13 @@ These rules hold for `fill_placed`, and for `fill`, which is proved to match it 
 
 **Colors that count as one**
 - Each color counts as the two rules above say, and otherwise as itself. A card counts as itself, unless it's a black and an earlier black is listed.
-- Every score, and the list of unreadable seats, goes by what the points and the cards count as.
+- Every mismatch, and the list of unreadable seats, goes by what the points and the cards count as.
 
 **What "suits" and "penalty" mean**
 - A seat's patch is cut into 5 by 5 cells, and read at the middle of each. A point outside the picture is the backdrop, and isn't marked.
 - The seat is in the lettering exactly when 13 or more of those 25 points are marked. Then only its marked points count, and otherwise only its unmarked ones do.
-- A color's score is its mean distance from those points, in whole steps, rounded down. A lower score suits the seat better.
-- A seat's penalty is its card's score plus 1/40,000 of that score's square, rounded down to a quarter of a step.
+- A color's mismatch is its mean distance from those points, in whole steps, rounded down. A lower mismatch suits the seat better.
+- A seat's penalty is its card's mismatch plus 1/40,000 of that mismatch's square, rounded down to a quarter of a step.
 
 **What the plan reports**
 - `lettering_count` is the number of usable seats in the lettering.

@@ -90,7 +90,7 @@ pub fn Palette.shade_of(self, color: Rgb) -> Shade {
     // answer, but the proof would then need to know that no two colors have the same shade.
     if card == color { return @shades[index] }
     if nearest is not some(other)
-        or gap(@own_shades[index], shade) < gap(@own_shades[other], shade) {
+        or exact_distance(@own_shades[index], shade) < exact_distance(@own_shades[other], shade) {
       nearest = index
     }
   }
@@ -109,7 +109,7 @@ fn is_close(a: Rgb, b: Rgb) -> Bool {
 }
 
 // This isn't in whole steps, since colors that are a level apart may be under a step apart.
-fn gap(a: Shade, b: Shade) -> F64 { (a - b).length() }
+fn exact_distance(a: Shade, b: Shade) -> F64 { (a - b).length() }
 
 // The terms below state the rules with their own numbers, so that a slip in the code can't change
 // them too. So `is_black` is the code, and `is_black_by_rule` is the rule that it's held to.

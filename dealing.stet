@@ -23,11 +23,11 @@ pub fn deal(requests: [Request], stock: [Size]) -> List<Size?> {
   prove every a: u16, b: u16 { (a < b) == (penalty_by_rule(a) < penalty_by_rule(b)) }
 
   // Were it otherwise, the two seats would lower the total cost by swapping.
-  prove every place, seat in queue {
+  prove every index, seat in queue {
     every other, holder in queue {
       wish = requests[seat].wish
       if requests[seat].rank() > requests[holder].rank() {
-        wish.mismatches[colors[place]] <= wish.mismatches[colors[other]]
+        wish.mismatches[colors[index]] <= wish.mismatches[colors[other]]
       }
     }
   }
@@ -44,22 +44,22 @@ pub fn deal(requests: [Request], stock: [Size]) -> List<Size?> {
   cards
 }
 
-// Moves each color from its place in the queue to its seat.
+// Moves each color from its index in the queue to its seat.
 fn seated(queue: [Size], colors: [Size], seat_count: Size) -> List<Size?> {
   proved require queue.all_distinct(seat => seat), queue.size == colors.size
   claim result.size == seat_count
-  claim every place, seat in queue { seat < seat_count and result[seat] == some(colors[place]) }
+  claim every index, seat in queue { seat < seat_count and result[seat] == some(colors[index]) }
   claim every seat, card in result { card is none or queue.has(seat) }
   claim every color: Size { result.count_of(some(color)) == colors.count_of(color) }
 
   var cards = List<Size?>.filled(seat_count, none)
-  for place, seat in queue {
-    invariant every other in 0..cards.size { cards[other] is none or queue[..place].has(other) }
+  for index, seat in queue {
+    invariant every other in 0..cards.size { cards[other] is none or queue[..index].has(other) }
     invariant every color: Size {
-      cards.count_of(some(color)) == colors[..place].count_of(color)
+      cards.count_of(some(color)) == colors[..index].count_of(color)
     }
 
-    cards[seat] = colors[place]
+    cards[seat] = colors[index]
   }
 
   cards
@@ -201,12 +201,12 @@ fn bids_of(requests: [Request], queue: [Size]) -> List<Bid> {
 }
 
 spec fn are_bids_of(bids: [Bid], requests: [Request], queue: [Size]) -> Bool {
-  bids.size == queue.size and every place, seat in queue {
+  bids.size == queue.size and every index, seat in queue {
     seat < requests.size
-      and bids[place].rank == requests[seat].rank()
-      and bids[place].losses.size == requests[seat].wish.mismatches.size
+      and bids[index].rank == requests[seat].rank()
+      and bids[index].losses.size == requests[seat].wish.mismatches.size
       and every color, mismatch in requests[seat].wish.mismatches {
-        bids[place].losses[color] == penalty_by_rule(mismatch)
+        bids[index].losses[color] == penalty_by_rule(mismatch)
       }
   }
 }

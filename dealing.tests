@@ -56,33 +56,37 @@ test "flagged lettering that's as happy with either color leaves the one that a 
 
 // The total penalties of the lettering, and then of the background. Each is for the clear seats,
 // and then for those that are hard to see.
-type Score = (List<Int>, List<Int>)
+type Totals = (List<Int>, List<Int>)
 
-fn score(requests: [Request], cards: [Size?]) -> Score {
-  var letters: List<Int> = [0, 0], rest: List<Int> = [0, 0]
+fn total_penalties(requests: [Request], cards: [Size?]) -> Totals {
+  var in_lettering: List<Int> = [0, 0], in_background: List<Int> = [0, 0]
   for seat, request in requests {
     color = cards[seat] else continue
     mismatch = Int(request.wish.mismatches[color])
     quarters = mismatch * (40_000 + mismatch) / 10_000
     at = Int(request.is_hard_to_see)
-    if request.wish.is_lettering { letters[at] += quarters } else { rest[at] += quarters }
+    if request.wish.is_lettering {
+      in_lettering[at] += quarters
+    } else {
+      in_background[at] += quarters
+    }
   }
 
-  (letters, rest)
+  (in_lettering, in_background)
 }
 
 // Tries every way to give cards to the seats that come after those in `cards`.
-fn best_score(requests: [Request], stock: [Size], cards: [Size?]) -> Score? {
-  if cards.size == requests.size { return score(requests, cards) }
-  if not requests[cards.size].is_usable { return best_score(requests, stock, cards + [none]) }
+fn best_totals(requests: [Request], stock: [Size], cards: [Size?]) -> Totals? {
+  if cards.size == requests.size { return total_penalties(requests, cards) }
+  if not requests[cards.size].is_usable { return best_totals(requests, stock, cards + [none]) }
 
-  var scores = List<Score>()
+  var options = List<Totals>()
   for color, count in stock {
     if cards.count(card => card == some(color)) == count { continue }
-    if best_score(requests, stock, cards + [some(color)]) is some(found) { scores.push(found) }
+    if best_totals(requests, stock, cards + [some(color)]) is some(found) { options.push(found) }
   }
 
-  scores.min()
+  options.min()
 }
 
 test "no other deal is better for one group, and as good for those before it" (seed: Int) {
@@ -105,5 +109,5 @@ test "no other deal is better for one group, and as good for those before it" (s
   cards = deal(requests, stock)
   for seat, request in requests { expect (cards[seat] is not none) == request.is_usable }
   for color, count in stock { expect cards.count(card => card == some(color)) <= count }
-  expect some(score(requests, cards)) == best_score(requests, stock, [])
+  expect some(total_penalties(requests, cards)) == best_totals(requests, stock, [])
 }

@@ -23,7 +23,7 @@ pub fn Design.row(self, row: Size) -> [Pixel] {
 }
 
 // What one seat would like to show. For each color of card, `mismatches` says how wrong that color
-// would look there, and 0 is a perfect match.
+// would look there, in the steps of `distance`. 0 is a perfect match.
 pub data Wish { is_lettering: Bool, mismatches: List<u16> }
 
 // A patch is read at a grid of points, so the time doesn't depend on the picture's resolution. The

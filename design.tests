@@ -95,7 +95,7 @@ test "any patch of any design is read as the slow model reads it" (seed: Int, ca
     for color, card in cards {
       // Each distance is rounded to the nearest step, and then their mean is rounded down.
       expect -1.5
-        < F64(found.mismatches[color]) - reference.score(design, patch, card, cards)
+        < F64(found.mismatches[color]) - reference.mismatch(design, patch, card, cards)
         < 0.501
     }
   }

@@ -76,7 +76,7 @@ test "a shortage is spread over a raked stand that's seen from one side" {
   for count in replaced_in_blocks(rows) { expect 8 <= count <= 24 }
 }
 
-test "a shortage is spread evenly when the cards are smaller than the gaps between seats" {
+test "a shortage is spread evenly when the cards are smaller than the spacing of the seats" {
   // These are sheets of A3 and A5.
   (width, height) = each((0.297, 0.42), (0.148, 0.21))
   stand = raked(Card { width, height, lift: 2.0 }, 0.6, 0.8, 0.35)

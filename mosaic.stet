@@ -118,9 +118,9 @@ export fn fill_placed(
       and place(design, stand, viewpoint, placement) returns projected
       and palette_of(stock) returns palette
       and requests_of(design, stand.seats, projected.patches, palette) returns asked
-      and nearby.places_of(projected.patches) returns places {
+      and nearby.middles_of(projected.patches) returns middles {
     shades = stock.map(supply => palette.shade_of(supply.color))
-    readability.is_list_for(plan.unreadable, asked, places, plan.cards, shades)
+    readability.is_list_for(plan.unreadable, asked, middles, plan.cards, shades)
   }
 
   // **The zoom, and the marked pixels.**
@@ -161,8 +161,8 @@ export fn fill_placed(
 
   // The rest is only reported, and changes no card.
   lettering_count = requests.count(request => request.is_lettering())
-  places = nearby.places_of(patches)
-  unreadable = readability.unreadable_seats(requests, places, cards, palette.shades)
+  middles = nearby.middles_of(patches)
+  unreadable = readability.unreadable_seats(requests, middles, cards, palette.shades)
   marked_count = design.pixels.count(pixel => pixel.is_lettering)
   marked_on_gaps = gaps.marked_on_gaps(design, stand.seats, patches)
   plan = Plan { cards, bundles, lettering_count, unreadable, zoom, marked_count, marked_on_gaps }

@@ -108,11 +108,11 @@ test "any stand gets a plan or a refusal, and never a panic" (
 }
 
 test "a stand that's in view gets a plan from exactly enough cards" (
-  places: [(i8, i8, i8, Bool)],
+  positions: [(i8, i8, i8, Bool)],
   colors: [Rgb; 3],
   shares: [u8; 2],
 ) {
-  seats = places.map(((x, y, z, is_blocked)) => Seat {
+  seats = positions.map(((x, y, z, is_blocked)) => Seat {
     row: "{y}",
     position: Point { x: F64(x) / 4.0, y: F64(y) / 4.0, z: F64(z) / 4.0 },
     is_blocked,

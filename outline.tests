@@ -1,8 +1,6 @@
 import vectors { vec2 }
 
-fn outline_of(places: [(F64, F64)]) -> Outline {
-  Outline.around(places.map(((x, y)) => vec2(x, y)))
-}
+fn outline_of(spots: [(F64, F64)]) -> Outline { Outline.around(spots.map(((x, y)) => vec2(x, y))) }
 
 test "spots that are inside, on an edge or repeated aren't corners" {
   outline = outline_of([(1.0, 1.0), (0.0, 4.0), (2.0, 2.0), (0.0, 0.0), (4.0, 0.0), (0.0, 4.0)])

@@ -7,8 +7,8 @@ pub type Coordinate = F64 where it.is_finite(), "a coordinate must be a finite n
 pub type Length = F64 where it.is_finite() and it > 0.0, "a length must be finite and over 0"
 pub type PixelCount = Size where it >= 1, "a picture must be at least one pixel wide and high"
 
-// A place in the stadium. Seen from above, x points east and y points north, and z is the height.
-// Any unit will do, such as meters, if every place and length uses it.
+// A position in the stadium. Seen from above, x points east and y points north, and z is the
+// height. Any unit will do, such as meters, if every position and length uses it.
 pub data Point { x: Coordinate, y: Coordinate, z: Coordinate }
 
 pub data Seat {

@@ -25,12 +25,12 @@ test "a picture of another shape is centered, and isn't cropped or stretched" {
 }
 
 test "on a wedge, the picture is centered where the outline balances, and reaches its slope" {
-  var places = List<(F64, F64, F64)>()
+  var positions = List<(F64, F64, F64)>()
   for z in 0..=3 {
-    for x in 0..=3 - z { places.push((F64(x), 100.0, F64(z))) }
+    for x in 0..=3 - z { positions.push((F64(x), 100.0, F64(z))) }
   }
 
-  patches = project(stand_of(places), Point { x: 1.0, y: 0.0, z: 1.0 }, 41, 41)
+  patches = project(stand_of(positions), Point { x: 1.0, y: 0.0, z: 1.0 }, 41, 41)
   expect is_about_at(patches[0], -16.5, 34.5, 6.5, 57.5)
   expect is_about_at(patches[5], 6.5, 11.5, 29.5, 34.5)
 }
@@ -97,10 +97,11 @@ type Nearby = Int where -4 <= it <= 4
 test "a view is refused just when it has no direction, or a seat isn't in front" (
   nearby: [(Nearby, Nearby, Nearby); 4],
 ) {
-  places = nearby[..each(1..=4)]
-  stand = stand_of(places.map(((x, y, z)) => (F64(x), F64(y), F64(z))))
-  (east, north, up) = (places.sum(at => at.0), places.sum(at => at.1), places.sum(at => at.2))
-  depths = places.map(((x, y, z)) => x * east + y * north + z * up)
+  positions = nearby[..each(1..=4)]
+  stand = stand_of(positions.map(((x, y, z)) => (F64(x), F64(y), F64(z))))
+  (east, north, up) =
+    (positions.sum(at => at.0), positions.sum(at => at.1), positions.sum(at => at.2))
+  depths = positions.map(((x, y, z)) => x * east + y * north + z * up)
   if east == 0 and north == 0 {
     expect project(stand, origin, 3, 2) fails :no_direction
   } else if depths.find_where(depth => depth <= 0) is some(first) {
@@ -225,7 +226,7 @@ type Side = Int where 1 <= it <= 50
 type SeatCount = Int where 1 <= it <= 8
 
 test "on any stand, the picture is centered in the outline, and as large as fits inside it" (
-  places: [(i8, i8, i8); 8],
+  positions: [(i8, i8, i8); 8],
   count: SeatCount,
   eye: (i8, i8),
   card_size: (Side, Side),
@@ -233,7 +234,7 @@ test "on any stand, the picture is centered in the outline, and as large as fits
   height: Side,
 ) {
   stand = Stand {
-    ..stand_of(places[..count].map(((x, y, z)) => {
+    ..stand_of(positions[..count].map(((x, y, z)) => {
       (F64(x) / 4.0, 150.0 + F64(y) / 4.0, F64(z) / 4.0)
     })),
     card: Card { width: F64(card_size.0) / 10.0, height: F64(card_size.1) / 10.0, lift: 2.0 },
@@ -261,7 +262,7 @@ fn as_seen(stand: Stand, eye: Point) -> List<(F64, F64, F64)> {
 }
 
 test "from any side of any stand, the patches are what's seen, but for one scale and one shift" (
-  places: [(i8, i8, i8); 8],
+  positions: [(i8, i8, i8); 8],
   count: SeatCount,
   degrees: u8,
   eye_height: i8,
@@ -270,7 +271,7 @@ test "from any side of any stand, the patches are what's seen, but for one scale
 ) {
   (width, height) = (F64(card_size.0) / 10.0, F64(card_size.1) / 10.0)
   stand = Stand {
-    ..stand_of(places[..count].map(((x, y, z)) => (F64(x) / 4.0, F64(y) / 4.0, F64(z) / 4.0))),
+    ..stand_of(positions[..count].map(((x, y, z)) => (F64(x) / 4.0, F64(y) / 4.0, F64(z) / 4.0))),
     card: Card { width, height, lift: F64(lift) / 16.0 },
   }
 
@@ -302,20 +303,20 @@ test "on any part of a grid, whichever way it faces, the picture is placed by th
 
   across = F64(cells.sum(cell => cell % 4)) / F64(cells.size)
   up = F64(cells.sum(cell => cell / 4)) / F64(cells.size)
-  places = cells.map(cell => facing(degrees, F64(cell % 4) - across, F64(cell / 4) - up))
-  expect_placed_by_the_rule(stand_of(places), origin, width, height)
+  positions = cells.map(cell => facing(degrees, F64(cell % 4) - across, F64(cell / 4) - up))
+  expect_placed_by_the_rule(stand_of(positions), origin, width, height)
 }
 
-// Returns a place on a wall that's 100 from the origin and faces it.
+// Returns a position on a wall that's 100 from the origin and faces it.
 fn facing(degrees: u8, right: F64, up: F64) -> (F64, F64, F64) {
   heading = (F64(degrees) * 1.4).to_radians()
   (100.0 * heading.sin() + right * heading.cos(), 100.0 * heading.cos() - right * heading.sin(), up)
 }
 
-test "blocking any seats of any stand doesn't move the picture" (places: [(i8, i8, i8, Bool)]) {
-  open = stand_of(places.map(((x, y, z, _)) => (F64(x), 500.0 + F64(y), F64(z))))
+test "blocking any seats of any stand doesn't move the picture" (positions: [(i8, i8, i8, Bool)]) {
+  open = stand_of(positions.map(((x, y, z, _)) => (F64(x), 500.0 + F64(y), F64(z))))
   var blocked = copy open
-  for index, place in places { blocked.seats[index].is_blocked = place.3 }
+  for index, seat in positions { blocked.seats[index].is_blocked = seat.3 }
   expect project(blocked, origin, 30, 20) == project(open, origin, 30, 20)
 }
 
@@ -349,9 +350,10 @@ test "a stand that looks like a rectangle is fitted as one, to the last digit" (
 
 test "a thin stand, or one in any unit, is placed by the same rule" {
   unit = each(1e-100, 1e-3, 1.0, 1e3, 1e100)
-  places = each([(0.0, 0.0), (150.0, 0.0)], [(0.0, 0.0), (0.0, 60.0)], [(0.0, 0.0), (150.0, 60.0)])
+  positions =
+    each([(0.0, 0.0), (150.0, 0.0)], [(0.0, 0.0), (0.0, 60.0)], [(0.0, 0.0), (150.0, 60.0)])
   stand = Stand {
-    ..stand_of(places.map(((x, z)) => (x * unit, 100.0 * unit, z * unit))),
+    ..stand_of(positions.map(((x, z)) => (x * unit, 100.0 * unit, z * unit))),
     card: Card { width: 0.2 * unit, height: 0.2 * unit, lift: 0.0 },
   }
 

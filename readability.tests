@@ -117,7 +117,7 @@ test "the nearest ground is found even if it's too many pixels away to square" {
   }
 }
 
-// On a grid, many seats are equally near, and some are in the same place.
+// On a grid, many seats are equally near, and some are in the same position.
 fn crowded_stand(edit rng: random.Rng, size: Size, is_grid: Bool) -> Stand {
   seats = List.filled_by(size, _ => {
     (x, y, z) = if is_grid {

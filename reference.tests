@@ -82,7 +82,7 @@ pub fn is_in_lettering(design: Design, patch: Patch) -> Bool {
 }
 
 // The card's mean distance from the points that are of the seat's own kind, with no rounding.
-pub fn score(design: Design, patch: Patch, card: Rgb, listed: [Rgb]) -> F64 {
+pub fn mismatch(design: Design, patch: Patch, card: Rgb, listed: [Rgb]) -> F64 {
   is_lettering = is_in_lettering(design, patch)
   points = points_under(repainted(design, listed), patch)
     .filter(point => point.is_lettering == is_lettering)
@@ -96,14 +96,14 @@ fn middle_of(patch: Patch) -> (F64, F64) {
 // Returns each of `others` that's nearest to `seat`, rounding aside.
 pub fn nearest_seats(patches: [Patch], seat: Size, others: [Size]) -> List<Size> {
   (x, y) = middle_of(patches[seat])
-  gaps = others.map(other => {
+  distances = others.map(other => {
     middle = middle_of(patches[other])
     (other, (middle.0 - x).hypot(middle.1 - y))
   })
 
-  least = gaps.map(gap => gap.1).min() else return []
+  least = distances.map(pair => pair.1).min() else return []
   rounding = 1e-12 * patches.sum(patch => patch.left.abs() + patch.top.abs()) / F64(patches.size)
-  gaps.filter(gap => gap.1 <= least + rounding).map(gap => gap.0)
+  distances.filter(pair => pair.1 <= least + rounding).map(pair => pair.0)
 }
 
 // Returns the top left corner of each marked pixel.

@@ -36,10 +36,10 @@ fn expect_no_seat_passed_over(design: Design, stand: Stand, stock: [Supply]) {
 
   for seat, patch in patches {
     given = plan.cards[seat] else continue
-    scores = listed.map(color => reference.score(design, patch, color, listed))
-    for color, score in scores {
-      // Rounding moves a score up by half a step at most, or down by one and a half.
-      if score > scores[given] - 2.0 { continue }
+    mismatches = listed.map(color => reference.mismatch(design, patch, color, listed))
+    for color, mismatch in mismatches {
+      // Rounding moves a mismatch up by half a step at most, or down by one and a half.
+      if mismatch > mismatches[given] - 2.0 { continue }
 
       expect plan.cards.count(card => card == some(color)) == stock[color].count
       for holder, card in plan.cards {

@@ -30,18 +30,18 @@ pub fn stand() -> Stand {
         let radius = 110.0 + 0.8 * f64::from(row);
         let z = 2.0 + 0.45 * f64::from(row) + upper_tier_rise;
         let half = 75 + row / 2;
-        for place in -half..=half {
-            let from_stairway = (place + 125) % 50;
+        for column in -half..=half {
+            let from_stairway = (column + 125) % 50;
             if from_stairway == 0 {
                 continue;
             }
 
-            let angle = 0.55 * f64::from(place) / radius;
-            let sector = char::from(b'A' + ((place + 125) / 50) as u8);
+            let angle = 0.55 * f64::from(column) / radius;
+            let sector = char::from(b'A' + ((column + 125) / 50) as u8);
             seats.push(Seat {
                 row: format!("{sector}{:02}", row + 1),
                 position: Point { x: radius * angle.sin(), y: radius * angle.cos() - 65.0, z },
-                is_blocked: row < 3 && place.abs() < 7,
+                is_blocked: row < 3 && column.abs() < 7,
                 is_hard_to_see: false,
             });
         }

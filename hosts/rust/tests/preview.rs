@@ -61,8 +61,8 @@ fn drawn(
 #[test]
 fn every_card_shows_though_the_design_has_two_pixels() {
     let seats = (0..18_000).map(|index| {
-        let (row, place) = (f64::from(index / 450), f64::from(index % 450));
-        seat_at("A", 0.5 * (place - 224.5), 0.8 * row, 0.5 * row)
+        let (row, column) = (f64::from(index / 450), f64::from(index % 450));
+        seat_at("A", 0.5 * (column - 224.5), 0.8 * row, 0.5 * row)
     });
     let stand = Stand { seats: seats.collect(), card: Card { width: 0.5, height: 0.5, lift: 2.0 } };
     let design = stripes(2, 1, &[RED, BLACK]);
