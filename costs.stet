@@ -1,16 +1,24 @@
 // Adds up and compares what seats lose, where some seats come before others whatever is at stake.
 
-// The smallest loss at one rank outweighs any total of losses at the ranks below it.
-pub type Rank = u8 where it <= 3
+// The four groups of seats, in the order that they're served. "Hard" is short for hard to see. The
+// smallest loss at one rank outweighs any total of losses at the ranks after it.
+pub type Rank = clear_lettering | hard_lettering | clear_background | hard_background
+
+pub spec fn Rank.comes_before(self, other: Rank) -> Bool { Int(self) < Int(other) }
 
 pub type Loss = i32 where it >= 0
 
 // What a seat would lose with each color of card.
 pub data Bid { rank: Rank, losses: List<Loss> }
 
-// A total for each rank, from the highest. They're compared in this order. One number with a weight
-// for each rank would overflow on a large stand.
-pub data Cost { first: Int = 0, second: Int = 0, third: Int = 0, fourth: Int = 0 }
+// A total for each rank. They're compared in this order. One number with a weight for each rank
+// would overflow on a large stand.
+pub data Cost {
+  clear_lettering: Int = 0,
+  hard_lettering: Int = 0,
+  clear_background: Int = 0,
+  hard_background: Int = 0,
+}
 
 Cost is Ordered
 
@@ -18,10 +26,10 @@ pub fn Cost.at_rank(rank: Rank, amount: Int) -> Cost {
   claim result.value() == weighted(rank, amount)
 
   Cost {
-    first: if rank == 3 { amount } else { 0 },
-    second: if rank == 2 { amount } else { 0 },
-    third: if rank == 1 { amount } else { 0 },
-    fourth: if rank == 0 { amount } else { 0 },
+    clear_lettering: if rank is :clear_lettering { amount } else { 0 },
+    hard_lettering: if rank is :hard_lettering { amount } else { 0 },
+    clear_background: if rank is :clear_background { amount } else { 0 },
+    hard_background: if rank is :hard_background { amount } else { 0 },
   }
 }
 
@@ -29,10 +37,10 @@ pub fn Cost.plus(self, other: Cost) -> Cost {
   claim result.value() == @value() + other.value()
 
   Cost {
-    first: @first + other.first,
-    second: @second + other.second,
-    third: @third + other.third,
-    fourth: @fourth + other.fourth,
+    clear_lettering: @clear_lettering + other.clear_lettering,
+    hard_lettering: @hard_lettering + other.hard_lettering,
+    clear_background: @clear_background + other.clear_background,
+    hard_background: @hard_background + other.hard_background,
   }
 }
 
@@ -40,10 +48,10 @@ pub fn Cost.minus(self, other: Cost) -> Cost {
   claim result.value() == @value() - other.value()
 
   Cost {
-    first: @first - other.first,
-    second: @second - other.second,
-    third: @third - other.third,
-    fourth: @fourth - other.fourth,
+    clear_lettering: @clear_lettering - other.clear_lettering,
+    hard_lettering: @hard_lettering - other.hard_lettering,
+    clear_background: @clear_background - other.clear_background,
+    hard_background: @hard_background - other.hard_background,
   }
 }
 
@@ -54,25 +62,28 @@ pub fn Cost.is_under(self, other: Cost) -> Bool {
 }
 
 // A proof's numbers can't overflow, so it can take a cost as one number. Each rank's weight is more
-// than all the seats below it could lose.
-pub spec fn weighted(rank: Int, amount: Int) -> Int {
+// than all the seats after it could lose.
+pub spec fn weighted(rank: Rank, amount: Int) -> Int {
   match rank {
-    0 => amount
-    1 => amount * (1 << 80)
-    2 => amount * (1 << 160)
-    else => amount * (1 << 240)
+    :clear_lettering => amount * (1 << 240)
+    :hard_lettering => amount * (1 << 160)
+    :clear_background => amount * (1 << 80)
+    :hard_background => amount
   }
 }
 
 pub spec fn Cost.value(self) -> Int {
-  weighted(3, @first) + weighted(2, @second) + weighted(1, @third) + weighted(0, @fourth)
+  weighted(:clear_lettering, @clear_lettering)
+    + weighted(:hard_lettering, @hard_lettering)
+    + weighted(:clear_background, @clear_background)
+    + weighted(:hard_background, @hard_background)
 }
 
 pub spec fn Bid.cost_of(self, color: Int) -> Int { weighted(@rank, @losses.get(color) else 0) }
 
 // What it costs one seat to change its color. There's one of these for each seat and color, so it's
 // packed into one number that sorts as the cost does. That has the sign of the change in the loss,
-// with the rank above its 32 bits.
+// and above its 32 bits is the number of ranks that come after the seat's.
 pub type Change { packed: Int }
   claim @packed.abs() < (4 << 32) and (@packed == 0 or @packed % (1 << 32) != 0)
 
@@ -82,13 +93,20 @@ pub fn Bid.change(self, from: Size, to: Size) -> Change {
   claim result.value() == @cost_of(to) - @cost_of(from)
 
   amount = Int(@losses[to]) - @losses[from]
-  Change { packed: amount + amount.sign() * (Int(@rank) << 32) }
+  Change { packed: amount + amount.sign() * (@rank.ranks_after() << 32) }
 }
 
 pub fn Change.cost(self) -> Cost {
   claim result.value() == @value()
 
-  Cost.at_rank(Rank(@packed.abs() >> 32), @packed % (1 << 32))
+  Cost.at_rank(Rank.with_ranks_after(@packed.abs() >> 32), @packed % (1 << 32))
 }
 
-pub spec fn Change.value(self) -> Int { weighted(@packed.abs() / (1 << 32), @packed % (1 << 32)) }
+pub spec fn Change.value(self) -> Int {
+  rank = Rank.all.first_where(each => each.ranks_after() == @packed.abs() / (1 << 32)) else return 0
+  weighted(rank, @packed % (1 << 32))
+}
+
+fn Rank.ranks_after(self) -> Int { Rank.all.size - 1 - Int(self) }
+
+fn Rank.with_ranks_after(count: Int) -> Rank { Rank.all[Rank.all.size - 1 - count] }

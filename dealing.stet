@@ -3,7 +3,7 @@
 
 part proofs/dealing
 
-import ./costs { Bid, Loss }
+import ./costs { Bid, Loss, Rank }
 import ./requests { Request }
 import ./sharing
 
@@ -26,7 +26,7 @@ pub fn deal(requests: [Request], stock: [Size]) -> List<Size?> {
   prove every index, seat in queue {
     every other, holder in queue {
       wish = requests[seat].wish
-      if requests[seat].rank() > requests[holder].rank() {
+      if requests[seat].rank().comes_before(requests[holder].rank()) {
         wish.mismatches[colors[index]] <= wish.mismatches[colors[other]]
       }
     }
@@ -96,7 +96,7 @@ spec fn is_as_good(requests: [Request], cards: [Size?], other: [Size?]) -> Bool 
   fourth >= 0
 }
 
-// The rule has its own groups, so that a slip in `rank` can't change it too.
+// The rule has its own groups, so that a slip in `Rank` or `rank_of` can't change it too.
 type Group = clear_lettering | hard_lettering | clear_background | hard_background
 
 spec fn is_in(request: Request, group: Group) -> Bool {

@@ -13,13 +13,13 @@ pub data Request { is_usable: Bool, is_hard_to_see: Bool = false, wish: Wish, tu
 pub fn Request.is_lettering(self) -> Bool { @is_usable and @wish.is_lettering }
 pub fn Request.is_ground(self) -> Bool { @is_usable and not @wish.is_lettering }
 
-// The seats of each rank come out as if there were none below them, and only their ties are settled
+// The seats of each rank come out as if there were none after them, and only their ties are settled
 // to suit those. Lettering comes before background even if it's hard to see.
 table rank_of(is_lettering: Bool, is_hard_to_see: Bool) -> Rank {
-  true  | false => 3
-  true  | true  => 2
-  false | false => 1
-  false | true  => 0
+  true  | false => :clear_lettering
+  true  | true  => :hard_lettering
+  false | false => :clear_background
+  false | true  => :hard_background
 }
 
 pub fn Request.rank(self) -> Rank { rank_of(@wish.is_lettering, @is_hard_to_see) }

@@ -3,7 +3,7 @@ import random
 import ./costs { Loss, Rank }
 
 fn at_one_rank(losses: [List<Loss>]) -> List<Bid> {
-  losses.map(row => Bid { rank: 0, losses: row })
+  losses.map(row => Bid { rank: :hard_background, losses: row })
 }
 
 fn cost_of(costs: [List<Loss>], cards: [Size]) -> Int {
@@ -81,32 +81,48 @@ test "the total cost is the least that the stock allows" (seed: Int) {
   expect cost_of(costs, cards) == least_cost(costs, stock)
 }
 
-test "the smallest loss outweighs the largest ones at any lower rank" {
-  (high, low) = each((3, 2), (3, 1), (3, 0), (2, 1), (2, 0), (1, 0))
+test "the smallest loss outweighs the largest ones at any later rank" {
+  (early, late) = each(
+    (Rank.clear_lettering, Rank.hard_lettering),
+    (Rank.clear_lettering, Rank.clear_background),
+    (Rank.clear_lettering, Rank.hard_background),
+    (Rank.hard_lettering, Rank.clear_background),
+    (Rank.hard_lettering, Rank.hard_background),
+    (Rank.clear_background, Rank.hard_background),
+  )
+
   most = Loss(i32.max_value())
 
   bids = [
-    Bid { rank: Rank(low), losses: [0, most, most] },
-    Bid { rank: Rank(low), losses: [most, 0, most] },
-    Bid { rank: Rank(high), losses: [0, 1, 1] },
+    Bid { rank: late, losses: [0, most, most] },
+    Bid { rank: late, losses: [most, 0, most] },
+    Bid { rank: early, losses: [0, 1, 1] },
   ]
 
   expect share(bids, [1, 1, 1])[2] == 0
   expect share(bids.reversed(), [1, 1, 1])[0] == 0
 }
 
+// Each is more than all the seats after it could lose in the test below.
+table weight_of(rank: Rank) -> Int {
+  :clear_lettering  => 125_000_000
+  :hard_lettering   => 250_000
+  :clear_background => 500
+  :hard_background  => 1
+}
+
 test "ranks give the same cards as weights that are large enough, ties included" (seed: Int) {
   var rng = random.new(seed)
   color_count = 1 + rng.below(7)
   bids = List.filled_by(rng.below(40), _ => Bid {
-    rank: Rank(rng.below(4)),
+    rank: Rank.all[rng.below(4)],
     losses: List.filled_by(color_count, _ => Loss(rng.below(4))),
   })
 
   var stock = List<Size>.filled(color_count, 0)
   for _ in 0..bids.size + each(0, 5) { stock[rng.below(1 + rng.below(color_count))] += 1 }
 
-  weighted = bids.map(bid => bid.losses.map(loss => Loss(Int(loss) * Int(500).pow(bid.rank))))
+  weighted = bids.map(bid => bid.losses.map(loss => Loss(Int(loss) * weight_of(bid.rank))))
   cards = share(bids, stock)
   expect cards == share(at_one_rank(weighted), stock)
   expect cost_of(weighted, cards) == least_cost(weighted, stock)

@@ -74,19 +74,19 @@ proof fn cost_is_weighted(requests: [Request], queue: [Size], bids: [Bid], cards
 
   claim sharing.total_cost(bids, in_queue(cards, queue)[..n])
     == costs.weighted(
-      3,
+      Rank.clear_lettering,
       queue[..n].sum(seat => penalty_at(requests, cards, seat, :clear_lettering)),
     )
       + costs.weighted(
-        2,
+        Rank.hard_lettering,
         queue[..n].sum(seat => penalty_at(requests, cards, seat, :hard_lettering)),
       )
       + costs.weighted(
-        1,
+        Rank.clear_background,
         queue[..n].sum(seat => penalty_at(requests, cards, seat, :clear_background)),
       )
       + costs.weighted(
-        0,
+        Rank.hard_background,
         queue[..n].sum(seat => penalty_at(requests, cards, seat, :hard_background)),
       )
 
@@ -101,10 +101,10 @@ proof fn as_queue(requests: [Request], stock: [Size], queue: [Size], bids: [Bid]
   require every request in requests { request.wish.mismatches.size == stock.size }
   claim sharing.fits(in_queue(cards, queue), queue.size, stock)
   claim sharing.total_cost(bids, in_queue(cards, queue))
-    == costs.weighted(3, total_penalty(requests, cards, :clear_lettering))
-      + costs.weighted(2, total_penalty(requests, cards, :hard_lettering))
-      + costs.weighted(1, total_penalty(requests, cards, :clear_background))
-      + costs.weighted(0, total_penalty(requests, cards, :hard_background))
+    == costs.weighted(Rank.clear_lettering, total_penalty(requests, cards, :clear_lettering))
+      + costs.weighted(Rank.hard_lettering, total_penalty(requests, cards, :hard_lettering))
+      + costs.weighted(Rank.clear_background, total_penalty(requests, cards, :clear_background))
+      + costs.weighted(Rank.hard_background, total_penalty(requests, cards, :hard_background))
   claim every group: Group {
     0 <= total_penalty(requests, cards, group) <= 1_000_000 * queue.size
   }
