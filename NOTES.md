@@ -18,17 +18,17 @@
 15. The sample caller's drawing shows each usable seat's card in its place, whatever the design's size or the zoom. Its frame is the smallest rectangle around all of the patches, blocked seats included, and each card's edges are its patch's, to within a hundredth of its width and height.
 
 ## Other rules
-- A color's mismatch at a seat is a distance in Oklab, and lower is better. It's counted in whole steps, with 10,000 from black to white. Every seat in a group counts the same, however far away it is.
-- A color that's just too light to be a black, and whose nearest card within 3 is any batch of black, counts as the first black listed. A card with a count of 0 is still listed, under both rules on color.
+- Every seat in a group counts the same, however far away it is.
+- A color that's just too light to be a black, and whose nearest card within 3 is any batch of black, counts as the first black listed.
 - A shortage in a fade moves each tone along to the next, so a seat may give up its own color to one that would look worse without it. It keeps its color if the swap would leave the two much further from the design in all.
-- Apart from lettering and flagged seats, the artist can't mark one area as more important than another. The backdrop has the same claim on a scarce color as the picture's background.
+- Apart from lettering and flagged seats, the artist can't mark one area as more important than another.
 - Blocked seats too have to be in front of the viewpoint, so leave out seats that aren't part of the mosaic.
 - The viewer faces the mean position of the cards, with a level horizon. Cards are taken to face the viewer.
 - Seats with the same `row` text share a bundle. A row whose seats are all blocked has a bundle of zeros.
 - In the sample caller's packing list, a column is 8 characters wide, or wider if its names or counts need it. An accented letter is one character, even if its accent is a separate code point.
 - The drawing is 1,000 units along its longer side. With no seats it's empty, and its frame has no size. It's only as exact as the patches, so a pin whose zoom or point is so extreme that rounding leaves a patch no width draws that card with none.
 - The millionth of a pixel that counts as inside is a pixel of the placed picture, and is measured straight out from each edge. Full doesn't use it to grow: it stops where the lettering touches the outline.
-- A stand that's within a billionth of its size of looking like a rectangle is fitted as one under Whole. So a picture that's over 1,000 pixels across can be out of such a stand by a few millionths of a pixel. Whole's patches mustn't change, so this counts as rounding in rules 7 and 11.
+- A stand that's within a billionth of its size of looking like a rectangle is fitted as one under Whole. So a picture that's over 1,000 pixels across can be out of such a stand by a few millionths of a pixel. This counts as rounding in rules 7 and 11.
 - If Full would enlarge the picture by under a millionth of a pixel, it gives exactly what Whole does.
 - A zoom is too extreme if a patch could overflow, whichever seat is pinned, or if the whole stand's width or height would round to nothing beside the picture's. That goes for a zoom that Full arrives at too. A point that's merely far away isn't a bad view.
-- A new plan doesn't depend on the old one, and the same input always gives the same plan.
+- The same input always gives the same plan, ties included.

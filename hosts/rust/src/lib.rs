@@ -2,3 +2,8 @@
 
 pub mod print;
 pub mod sample;
+
+/// Has `cargo test` run the example in README.md.
+#[cfg(doctest)]
+#[doc = include_str!("../../../README.md")]
+struct Readme;
